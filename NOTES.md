@@ -1,0 +1,21 @@
+# Notes
+
+## Open questions
+- **What are the house targets?** The spec gives no numbers, so none are built in. They come from a
+  file that every run has to name.
+- **Is true peak a band or a ceiling?** The spec gives every target a tolerance, which we apply on
+  both sides. A peak limit is usually a ceiling, so a target may say `is_ceiling`.
+- **Does "in tenths" mean -23.4 or -234?** We read -23.4. A finer value is refused, and not rounded.
+- **Does an undecided condition block other waivers?** We say that it stops only its own. If another
+  waiver matches in full, the failure is waived, and there's no note.
+- **Which waiver is cited if several match?** All of them, in the order of the file.
+- **May a program be in the log twice?** We refuse the log, since we can't tell which row counts.
+
+## Rules that must always hold
+1. A check passes exactly when the measurement is within its target's tolerance, bounds included.
+2. A failure is waived only by a waiver that covers that check and whose every condition matches the
+   program. The verdict cites that waiver.
+3. Missing information never earns a waiver. A condition that can't be decided leaves the failure
+   unwaived, with a note that names the missing field.
+4. Every failing check is in the verdict exactly once, and no passing check is.
+5. Every program in the log gets a verdict, or else the run is refused and none does.
