@@ -1,0 +1,60 @@
+// The three checks, and the house targets that they hold a measurement to.
+import json { Json }
+
+// A measurement, a target or a tolerance, in exact tenths of its check's unit.
+pub type Level = Decimal(1)
+pub type Tolerance = Level where it >= 0, "can't be negative"
+
+pub table Check       | unit: Str {
+  integrated_loudness | "LUFS"
+  true_peak           | "dBTP"
+  loudness_range      | "LU"
+}
+
+pub Check is Json
+
+pub data Target {
+  target: Level,
+  tolerance: Tolerance,
+  is_ceiling: Bool = false,  // If true, the tolerance has no lower bound.
+}
+
+pub data Targets { integrated_loudness: Target, true_peak: Target, loudness_range: Target }
+pub Targets is Json
+
+pub data Measurements { integrated_loudness: Level, true_peak: Level, loudness_range: Level }
+
+pub fn Targets.of(self, check: Check) -> Target {
+  match check {
+    :integrated_loudness => @integrated_loudness
+    :true_peak => @true_peak
+    :loudness_range => @loudness_range
+  }
+}
+
+pub fn Measurements.of(self, check: Check) -> Level {
+  match check {
+    :integrated_loudness => @integrated_loudness
+    :true_peak => @true_peak
+    :loudness_range => @loudness_range
+  }
+}
+
+pub spec fn is_within(measured: Level, house: Target) -> Bool {
+  measured.units <= house.target.units + house.tolerance.units
+    and (house.is_ceiling or measured.units >= house.target.units - house.tolerance.units)
+}
+
+pub fn Target.allows(self, measured: Level) -> Bool {
+  claim result == is_within(measured, self)
+  claim never panics
+
+  // A program that's exactly on target is never sent back.
+  claim if measured == @target { result }
+
+  excess = i128(measured.units) - i128(@target.units)
+  excess <= @tolerance.units and (@is_ceiling or -excess <= @tolerance.units)
+}
+
+// Unknown names are refused, so that a misspelled `is_ceiling` can't go unnoticed.
+pub fn read_targets(text: Str) -> Targets { json.decode_strict<Targets>(text) }
