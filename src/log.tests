@@ -1,0 +1,54 @@
+const header = "program,integrated_loudness,true_peak,loudness_range,genre\n"
+
+test "columns are found by name, and programs keep their order" {
+  programs =
+    read("loudness_range,true_peak,program,integrated_loudness\n7.5,-2,B,-23.1\n1,+0.2,A,-3\n")
+
+  expect programs.map(program => program.id) == ["B", "A"]
+  expect programs[0].measurements
+    == Measurements { integrated_loudness: -23.1, true_peak: -2.0, loudness_range: 7.5 }
+  expect programs[1].measurements.true_peak == 0.2
+}
+
+test "a spreadsheet's byte-order mark, spaces, quotes and empty rows are understood" {
+  programs =
+    read("\u{feff}{header.replace(",", " , ")} A , -23.0 ,-2,7,\"news, late\"\r\n,,,,\r\n\r\n")
+
+  expect programs.map(program => program.id) == ["A"]
+  expect programs[0].fields.get("genre") == "news, late"
+  expect programs[0].fields.get("integrated_loudness") == "-23.0"
+}
+
+test "a blank cell is a missing field" {
+  expect not read("{header}A,-23,-2,7,{each("", "  ", "\u{a0}")}\n")[0].fields.has("genre")
+}
+
+test "a log may have no programs, but needs its header" {
+  expect read(header).is_empty()
+  expect read("") fails InvalidLog { line: 1, problem: :missing_column("program") }
+  expect read(header.replace("true_peak", "peak")) fails InvalidLog {
+    line: 1,
+    problem: :missing_column("true_peak"),
+  }
+}
+
+test "a measurement is never guessed or rounded" {
+  cell = each("", "n/a", "-1.05", "-inf", "-1 dBTP", "99999999999999999999")
+  expect read("{header}A,-23,{cell},7,news\n") fails InvalidLog {
+    line: 2,
+    problem: :bad_measurement(:true_peak, _),
+  }
+}
+
+test "each program needs an id of its own" {
+  expect read("{header} ,-23,-2,7,news\n") fails InvalidLog { line: 2, problem: :blank_id }
+  expect read("{header}A,-23,-2,7,\nB,-23,-2,7,\nA ,-20,-2,7,\n") fails InvalidLog {
+    line: 4,
+    problem: :repeated_id("A", 2),
+  }
+}
+
+test "a short row or a repeated column is refused" {
+  expect read("{header}A,-23,-2,7\n") fails csv.ParseError { line: 2, kind: :wrong_cell_count }
+  expect read("genre ,{header}") fails csv.ParseError { kind: :duplicate_column, .. }
+}
