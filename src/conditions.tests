@@ -1,0 +1,112 @@
+fn answer(condition: Str, cells: [(Str, Str)]) -> Answer {
+  var fields = Fields()
+  for (field, cell) in cells { fields[field] = cell }
+  parse(condition).answer(fields)
+}
+
+fn refusal(condition: Str) -> Text {
+  _ = parse(condition) catch e { return e.reason }
+  "accepted"
+}
+
+test "the spec's conditions" {
+  expect answer(`genre = "music"`, [("genre", "music")]) == :met
+  expect answer(`genre = "music"`, [("genre", "music quiz")]) == :unmet
+  expect answer(`source starts_with "archive"`, [("source", "archive/1974")]) == :met
+  expect answer(`source starts_with "archive"`, [("source", "not archive")]) == :unmet
+}
+
+test "= minds the case of letters, and starts_with doesn't" {
+  expect answer(`genre = "music"`, [("genre", "Music")]) == :unmet
+  expect answer(`source starts_with "archive"`, [("source", "ARCHIVE-3")]) == :met
+}
+
+test "a cell is read as the kind of value that it's compared with" {
+  expect answer(`episode = "007"`, [("episode", "7")]) == :unmet
+  expect answer(`episode = 7`, [("episode", "007")]) == :met
+  expect answer(`title starts_with "19"`, [("title", "1917")]) == :met
+  expect answer(`minutes < 10`, [("minutes", "9.5")]) == :met
+  expect answer(`10 < minutes`, [("minutes", "9.5")]) == :unmet
+  expect answer(`true_peak <= -0.3`, [("true_peak", "-0.3")]) == :met
+  expect answer(`true_peak <= -0.3`, [("true_peak", "-0.2")]) == :unmet
+  expect answer(`live`, [("live", "TRUE")]) == :met
+  expect answer(`live`, [("live", "false")]) == :unmet
+  expect answer(`aired <= 2026-12-31`, [("aired", "2026-12-31")]) == :met
+  expect answer(`aired <= 2026-12-31`, [("aired", "9999-01-01")]) == :unmet
+  expect answer(`aired <= 2026-12-31`, [("aired", "2026-12-31T00:00:01Z")]) == :unmet
+}
+
+test "one field may be read as two kinds" {
+  condition = each(`year = "unknown" or year = 1974`, `year in ("unknown", 1974)`)
+  expect answer(condition, [("year", each("unknown", "1974"))]) == :met
+  expect answer(condition, [("year", "2001")]) == :unmet
+  expect answer(condition, []) == :undecided([:missing("year")])
+}
+
+test "a missing field decides nothing, even under a negation" {
+  condition = each(`genre = "music"`, `genre != "news"`, `not genre = "news"`, `genre not in ("a")`)
+  expect answer(condition, [("source", "live")]) == :undecided([:missing("genre")])
+}
+
+test "a cell of the wrong kind decides nothing" {
+  expect answer(`not year > 1990`, [("year", "70s")])
+    == :undecided([:unreadable("year", "70s", :number)])
+  expect answer(`not live`, [("live", "no")]) == :undecided([:unreadable("live", "no", :flag)])
+  expect answer(`aired < 2027-01-01`, [("aired", "2026-02-30")])
+    == :undecided([:unreadable("aired", "2026-02-30", :date)])
+}
+
+test "the other parts of a condition can settle it" {
+  expect answer(`a = 1 or b = 1`, [("b", "1")]) == :met
+  expect answer(`a = 1 and b = 1`, [("b", "2")]) == :unmet
+  expect answer(`a = 1 and b = 1`, [("b", "1")]) == :undecided([:missing("a")])
+  expect answer(`a = 1 or b = 1`, []) == :undecided([:missing("a"), :missing("b")])
+}
+
+test "a column's name may be anything, in backticks" {
+  expect answer("`tx.slot name` = 1", [("tx.slot name", "1")]) == :met
+}
+
+test "a condition that no program could decide is refused" {
+  expect refusal("genre =") == "expected a name or a value at byte 7"
+  expect refusal(" ").contains("blank")
+  expect refusal(each("genre = music", "1 = 1")).contains("put text in quotes")
+  expect refusal("genre != null").contains("null can't be used")
+  expect refusal("genre not in ()").contains("is empty")
+  expect refusal("source starts_with 19") == "starts_with needs text in quotes"
+  expect refusal("series.genre = 1").contains("backticks")
+  expect refusal("^genre = 1").contains("^")
+}
+
+test "a deep condition is either refused or decided" {
+  depth = each(0..=101)
+  condition = "a = 2 or a = 1 and (".repeat(depth) + "a not in (3, 4)" + ")".repeat(depth)
+  if refusal(condition) == "accepted" {
+    expect answer(condition, [("a", "1")]) == :met
+  } else {
+    expect depth > 30 and refusal(condition).contains("nested")
+  }
+}
+
+table Literal | source: Str            | cell: Str {
+  word        | `"a%"`                 | "abc"
+  whole       | "7"                    | "7"
+  fraction    | "-0.5"                 | "1e999999999999"
+  huge        | "99999999999999999999" | "-0.5"
+  flag        | "true"                 | "False"
+  day         | "0001-01-01"           | "9999-12-31"
+  moment      | "2027-01-07T09:00:00Z" | "2027-01-07T10:00:00+01:00"
+}
+
+test "whatever is compared, an undecided condition has a field to name" {
+  operator = each("=", "!=", "<", ">=", "contains", "starts_with", "not like")
+  literal = each(Literal.all)
+  condition = "x {operator} {literal.source}"
+  if refusal(condition) != "accepted" { return }
+  expect answer(condition, [("x", literal.cell)]) is :met | :unmet
+  for other in Literal.all {
+    expect answer(condition, [("x", other.cell)]) is :met
+      | :unmet
+      | :undecided([:unreadable("x", _, _)])
+  }
+}
