@@ -1,0 +1,140 @@
+// Decides each program's verdict: which checks fail, and which of those failures are waived.
+import ./checks { Check, Level, Target, Targets, is_within }
+import ./conditions { Gap }
+import ./log { Fields, Program }
+import ./waivers { Waiver }
+
+// A condition that couldn't be decided, in a waiver that covers the failing check.
+pub data Note { waiver: Text, condition: Text, gaps: List<Gap> }
+
+pub type Outcome = waived(by: List<Text>) | to_fix(notes: List<Note>)
+
+pub data Failure { check: Check, measured: Level, target: Target, outcome: Outcome }
+
+pub data Verdict { program: Text, failures: List<Failure> }
+
+pub type Status = pass | waived | fix
+
+pub fn judge(program: Program, targets: Targets, waivers: [Waiver]) -> Verdict {
+  claim result.program == program.id
+
+  // Every failing check is listed exactly once, and no passing check is.
+  claim every check: Check {
+    result.failures.count(failure => failure.check == check)
+      == if passes(check, program, targets) { 0 } else { 1 }
+  }
+
+  claim every failure in result.failures {
+    failure.measured == program.measurements.of(failure.check)
+      and failure.target == targets.of(failure.check)
+      and is_fair(failure.outcome, failure.check, program.fields, waivers)
+  }
+
+  var failures = List<Failure>()
+  for check in Check.all {
+    measured = program.measurements.of(check)
+    target = targets.of(check)
+    if target.allows(measured) { continue }
+    outcome = decide(check, program.fields, waivers)
+    failures.push(Failure { check, measured, target, outcome })
+  }
+
+  Verdict { program: program.id, failures }
+}
+
+spec fn passes(check: Check, program: Program, targets: Targets) -> Bool {
+  measured = program.measurements
+  match check {
+    :integrated_loudness => is_within(measured.integrated_loudness, targets.integrated_loudness)
+    :true_peak => is_within(measured.true_peak, targets.true_peak)
+    :loudness_range => is_within(measured.loudness_range, targets.loudness_range)
+  }
+}
+
+spec fn entitles(waiver: Waiver, check: Check, fields: Fields) -> Bool {
+  waiver.checks.has(check)
+    and every condition in waiver.conditions { condition.answer(fields) is :met }
+}
+
+// A waived failure cites just the waivers that entitle it, and there's at least one. A failure to
+// fix has no such waiver, and has a note for each undecided condition of those that cover it.
+spec fn is_fair(outcome: Outcome, check: Check, fields: Fields, waivers: [Waiver]) -> Bool {
+  match outcome {
+    :waived(ids) => ids.size > 0
+      and (every id in ids {
+        any waiver in waivers { waiver.id == id and entitles(waiver, check, fields) }
+      })
+      and (every waiver in waivers {
+        if entitles(waiver, check, fields) { ids.has(waiver.id) }
+      })
+    :to_fix(notes) => every waiver in waivers {
+      not entitles(waiver, check, fields)
+        and (if waiver.checks.has(check) { explains(notes, waiver, fields) })
+    }
+  }
+}
+
+spec fn explains(notes: [Note], waiver: Waiver, fields: Fields) -> Bool {
+  every condition in waiver.conditions {
+    if condition.answer(fields) is :undecided(gaps) {
+      any note in notes {
+        note.waiver == waiver.id and note.condition == condition.text and note.gaps == gaps
+      }
+    }
+  }
+}
+
+fn decide(check: Check, fields: Fields, waivers: [Waiver]) -> Outcome {
+  claim is_fair(result, check, fields, waivers)
+
+  ids = waivers.filter_map(waiver => if applies(waiver, check, fields) {
+    copy waiver.id
+  } else {
+    none
+  })
+
+  if not ids.is_empty() { return :waived(ids) }
+  :to_fix(waivers.flat_map(waiver => notes_on(waiver, check, fields)))
+}
+
+fn applies(waiver: Waiver, check: Check, fields: Fields) -> Bool {
+  waiver.checks.has(check) and waiver.conditions.all(condition => condition.answer(fields) is :met)
+}
+
+fn notes_on(waiver: Waiver, check: Check, fields: Fields) -> List<Note> {
+  if not waiver.checks.has(check) { return [] }
+  waiver.conditions.filter_map(condition => {
+    :undecided(gaps) = condition.answer(fields) else return none
+    Note { waiver: waiver.id, condition: condition.text, gaps }
+  })
+}
+
+pub fn Verdict.status(self) -> Status {
+  claim (result is :pass) == @failures.is_empty()
+  claim (result is :fix) == any failure in @failures { failure.outcome is not :waived(_) }
+
+  if @failures.is_empty() { return :pass }
+  if @failures.any(failure => failure.outcome is :to_fix(_)) { :fix } else { :waived }
+}
+
+// The harm to avoid: a program that's too loud, too quiet or clipped is cleared to air, though no
+// supervisor agreed to that.
+pub proof fn nothing_airs_unapproved(
+  program: Program,
+  targets: Targets,
+  waivers: [Waiver],
+  check: Check,
+) {
+  claim if judge(program, targets, waivers) returns verdict {
+    verdict.status() is :fix
+      or passes(check, program, targets)
+      or any waiver in waivers { entitles(waiver, check, program.fields) }
+  }
+}
+
+// The opposite harm: a program that meets every target is held up, whatever the waivers say.
+pub proof fn good_programs_pass(program: Program, targets: Targets, waivers: [Waiver]) {
+  claim if judge(program, targets, waivers) returns verdict {
+    if every check: Check { passes(check, program, targets) } { verdict.status() is :pass }
+  }
+}

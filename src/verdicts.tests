@@ -1,0 +1,66 @@
+const house = Targets {
+  integrated_loudness: Target { target: -23.0, tolerance: 0.5 },
+  true_peak: Target { target: -1.0, tolerance: 0.0, is_ceiling: true },
+  loudness_range: Target { target: 10.0, tolerance: 8.0 },
+}
+
+fn waiver(id: Str, covered: [Check], texts: [Str]) -> Waiver {
+  Waiver { id, checks: covered, conditions: texts.map(text => conditions.parse(text)) }
+}
+
+// Judges a row that has the three measurements, a genre and a source.
+fn verdict(row: Str, saved: [Waiver]) -> Verdict {
+  header = "program,integrated_loudness,true_peak,loudness_range,genre,source"
+  judge(log.read("{header}\nP,{row}")[0], house, saved)
+}
+
+fn outcomes(row: Str, saved: [Waiver]) -> List<(Check, Outcome)> {
+  verdict(row, saved).failures.map(failure => (failure.check, failure.outcome))
+}
+
+const is_music = `genre = "music"`
+const is_archive = `source starts_with "archive"`
+
+test "each check is held to its own target" {
+  expect outcomes("-23.5,-1.0,18.0,,", []).is_empty()
+  expect outcomes("-23.6,-1.0,18.0,,", []) == [(:integrated_loudness, :to_fix([]))]
+  expect outcomes("-23.5,-0.9,18.0,,", []) == [(:true_peak, :to_fix([]))]
+  expect outcomes("-23.5,-1.0,18.1,,", []) == [(:loudness_range, :to_fix([]))]
+}
+
+test "a waiver waives only the checks that it covers" {
+  saved = [waiver("M", [:loudness_range], [is_music])]
+  expect outcomes("-23,0,20,music,", saved)
+    == [(:true_peak, :to_fix([])), (:loudness_range, :waived(["M"]))]
+  expect verdict("-23,0,20,music,", saved).status() == :fix
+  expect verdict("-23,-2,20,music,", saved).status() == :waived
+  expect verdict("-23,-2,10,music,", saved).status() == :pass
+}
+
+test "every condition has to match, and in one waiver" {
+  saved = [
+    waiver("A", [:true_peak], [is_music, is_archive]),
+    waiver("B", [:true_peak], [`genre = "sport"`, `source = "live"`]),
+  ]
+
+  expect outcomes("-23,0,10,music,archive", saved) == [(:true_peak, :waived(["A"]))]
+  expect outcomes(each("-23,0,10,music,live", "-23,0,10,sport,archive"), saved)
+    == [(:true_peak, :to_fix([]))]
+}
+
+test "a failure that two waivers match is listed once, and cites each once" {
+  saved = [waiver("Z", [:true_peak, :true_peak], [is_music]), waiver("A", [:true_peak], ["true"])]
+  expect outcomes("-23,0,10,music,", saved) == [(:true_peak, :waived(["Z", "A"]))]
+}
+
+test "an undecided condition leaves a note on the failures that its waiver covers" {
+  saved = [waiver("A", [:true_peak], [is_music, is_archive])]
+  note = Note { waiver: "A", condition: is_archive, gaps: [:missing("source")] }
+  expect outcomes("-23,0,20,{each("music", "news")},", saved)
+    == [(:true_peak, :to_fix([note])), (:loudness_range, :to_fix([]))]
+}
+
+test "an undecided waiver doesn't block one that matches" {
+  saved = [waiver("A", [:true_peak], [is_archive]), waiver("M", [:true_peak], [is_music])]
+  expect outcomes("-23,0,10,music,", saved) == [(:true_peak, :waived(["M"]))]
+}
