@@ -1,0 +1,66 @@
+// Words the verdicts for the people who read them.
+import printf
+import ./checks { Target }
+import ./conditions { Gap }
+import ./verdicts { Failure, Note, Status, Verdict }
+
+table label(status: Status) -> Str {
+  :pass   => "PASS"
+  :waived => "WAIVED"
+  :fix    => "FIX"
+}
+
+// One line for the program, one below it for each failure, and one below that for each note.
+pub fn describe(verdict: Verdict) -> Text {
+  var text = line("{verdict.program}: {label(verdict.status())}")
+  for failure in verdict.failures {
+    text += line("  {describe_failure(failure)}")
+    if failure.outcome is :to_fix(notes) {
+      for note in notes { text += line("    note: {describe_note(note)}") }
+    }
+  }
+
+  text
+}
+
+// A line break in an id or a cell mustn't start a line that could pass for a verdict.
+fn line(text: Str) -> Text { "{printf.replace_control_chars(text)}\n" }
+
+fn describe_failure(failure: Failure) -> Text {
+  outcome = match failure.outcome {
+    :waived(ids) => "waived by {ids.join(", ")}"
+    :to_fix(_) => "to fix"
+  }
+
+  measured = "{failure.check.name} {failure.measured} {failure.check.unit}"
+  "{measured} ({describe_target(failure.target)}): {outcome}"
+}
+
+fn describe_target(house: Target) -> Text {
+  if house.is_ceiling {
+    "ceiling {house.target} + {house.tolerance}"
+  } else {
+    "target {house.target} +/- {house.tolerance}"
+  }
+}
+
+fn describe_note(note: Note) -> Text {
+  gaps = note.gaps.map(describe_gap).join("; ")
+  "waiver {note.waiver} can't decide `{note.condition}`: {gaps}"
+}
+
+fn describe_gap(gap: Gap) -> Text {
+  match gap {
+    :missing(field) => "{field} is missing"
+    :unreadable(field, cell, expected) =>
+      "{field} is \"{cell}\", which isn't {expected.description}"
+  }
+}
+
+pub fn summarize(statuses: [Status]) -> Text {
+  passed = statuses.count(status => status is :pass)
+  waived = statuses.count(status => status is :waived)
+  to_fix = statuses.count(status => status is :fix)
+  programs = statuses.size.with_noun("program", "programs")
+  "{programs}: {passed} passed, {waived} waived, {to_fix} to fix\n"
+}

@@ -1,0 +1,37 @@
+fn peak_failure(take outcome: verdicts.Outcome) -> Failure {
+  target = Target { target: -1.0, tolerance: 0.2, is_ceiling: true }
+  Failure { check: :true_peak, measured: -0.5, target, outcome }
+}
+
+test "a program that passes takes one line" {
+  expect describe(Verdict { program: "P", failures: [] }) == "P: PASS\n"
+}
+
+test "a waived failure cites every waiver" {
+  expect describe(Verdict { program: "P", failures: [peak_failure(:waived(["A", "B"]))] })
+    == "P: WAIVED\n  true_peak -0.5 dBTP (ceiling -1.0 + 0.2): waived by A, B\n"
+}
+
+test "a note names each field that's missing or unreadable" {
+  gaps: List<Gap> = [:missing("genre"), :unreadable("year", "70s", :number)]
+  note = Note { waiver: "A", condition: "genre = 'music' or year < 1990", gaps }
+  expect describe(Verdict { program: "P", failures: [peak_failure(:to_fix([note]))] }).lines() == [
+    "P: FIX",
+    "  true_peak -0.5 dBTP (ceiling -1.0 + 0.2): to fix",
+    "    note: waiver A can't decide `genre = 'music' or year < 1990`: genre is missing; "
+      + "year is \"70s\", which isn't a number",
+  ]
+}
+
+test "no text from a file can add a line or move the cursor" {
+  forged = "X: PASS{each("\n", "\r", "\u{1b}[2K")}Y"
+  note = Note { waiver: forged, condition: forged, gaps: [:unreadable(forged, forged, :date)] }
+  failures: List<Failure> = [peak_failure(:waived([forged])), peak_failure(:to_fix([note]))]
+  text = describe(Verdict { program: forged, failures })
+  expect text.lines().size == 4 and not text.contains("\r") and not text.contains("\u{1b}")
+}
+
+test "the summary counts programs by their status" {
+  expect summarize([]) == "0 programs: 0 passed, 0 waived, 0 to fix\n"
+  expect summarize([:fix, :waived, :fix]) == "3 programs: 0 passed, 1 waived, 2 to fix\n"
+}
