@@ -81,3 +81,166 @@ test "a missing file or option exits with 2" with scenarios {
     expect run_command("log.csv waivers.json").exit_code == 2
   })
 }
+
+// ## A model of the spec, which calls none of the program's code
+
+type Genre = music | sport | blank
+type Year = old | recent | garbled | blank
+
+// How far a measurement is from its target in tenths. The tolerance is 2.
+type Offset = Int where -3 <= it <= 3
+
+data Row { offsets: [Offset; 3], genre: Genre, year: Year }
+
+table Rule     | text: Str {
+  music        | "genre = 'music'"
+  not_sport    | "genre != 'sport'"
+  old          | "year < 1990"
+  music_or_old | "genre starts_with 'mus' or not year >= 1990"
+  hot          | "true_peak > -1.0"
+}
+
+data Saved { covers: [Bool; 3], first: Rule, second: Rule? }
+
+const check_names: List<Text> = ["integrated_loudness", "true_peak", "loudness_range"]
+const target_tenths = [-230, -10, 100]
+const units: List<Text> = ["LUFS", "dBTP", "LU"]
+
+fn tenths(n: Int) -> Text {
+  "{if n < 0 { "-" } else { "" }}{n.abs() / 10}.{n.abs() % 10}"
+}
+
+fn Saved.rules(self) -> List<Rule> {
+  if @second is some(second) { [@first, second] } else { [@first] }
+}
+
+// Returns whether the row meets the rule, or none and what's lacking.
+fn Rule.test(self, row: Row) -> (Bool?, Text) {
+  no_year = if row.year is :blank {
+    "year is missing"
+  } else {
+    `year is "70s", which isn't a number`
+  }
+
+  match self {
+    :music | :not_sport if row.genre is :blank => (none, "genre is missing")
+    :music | :not_sport => (row.genre is :music, "")
+    :old if row.year is :blank | :garbled => (none, no_year)
+    :old => (row.year is :old, "")
+    :hot => (row.offsets[1] > 0, "")
+    :music_or_old => match (row.genre, row.year) {
+      (:music, _) | (_, :old) => (true, "")
+      (:sport, :recent) => (false, "")
+      (:sport, _) => (none, no_year)
+      (:blank, :recent) => (none, "genre is missing")
+      (:blank, _) => (none, "genre is missing; {no_year}")
+    }
+  }
+}
+
+// Returns what's said of a failing check, after its measurement.
+fn model_outcome(row: Row, check: Int, saved: [Saved]) -> Text {
+  var cited = List<Text>(), notes = ""
+  for number, waiver in saved {
+    if not waiver.covers[check] { continue }
+    if waiver.rules().all(rule => rule.test(row).0 == true) { cited.push("W{number}") }
+    for rule in waiver.rules() {
+      (none, lacking) = rule.test(row) else continue
+      notes += "    note: waiver W{number} can't decide `{rule.text}`: {lacking}\n"
+    }
+  }
+
+  if cited.is_empty() { "to fix\n{notes}" } else { "waived by {cited.join(", ")}\n" }
+}
+
+fn model(rows: [Row], saved: [Saved]) -> CommandResult {
+  var stdout = "", passed = 0, waived = 0, to_fix = 0
+  for number, row in rows {
+    var lines = ""
+    for check, offset in row.offsets {
+      if offset.abs() <= 2 { continue }
+      target = target_tenths[check]
+      lines += "  {check_names[check]} {tenths(target + offset)} {units[check]} "
+      lines += "(target {tenths(target)} +/- 0.2): {model_outcome(row, check, saved)}"
+    }
+
+    if lines.is_empty() {
+      passed += 1
+      stdout += "P{number}: PASS\n"
+    } else if lines.contains("to fix") {
+      to_fix += 1
+      stdout += "P{number}: FIX\n{lines}"
+    } else {
+      waived += 1
+      stdout += "P{number}: WAIVED\n{lines}"
+    }
+  }
+
+  stdout += "{rows.size} program{if rows.size == 1 { "" } else { "s" }}: "
+  stdout += "{passed} passed, {waived} waived, {to_fix} to fix\n"
+  CommandResult { exit_code: if to_fix > 0 { 1 } else { 0 }, stdout }
+}
+
+fn log_file(rows: [Row]) -> Text {
+  var text = "genre,program,{check_names.join(",")},year\n"
+  for number, row in rows {
+    text += "{if row.genre is :blank { "" } else { row.genre.name }},P{number},"
+    for check, offset in row.offsets { text += "{tenths(target_tenths[check] + offset)}," }
+    text += match row.year {
+      :old => "1989\n"
+      :recent => "1990\n"
+      :garbled => "70s\n"
+      :blank => "\n"
+    }
+  }
+
+  text
+}
+
+fn waivers_file(saved: [Saved]) -> Text {
+  var entries = List<Text>()
+  for number, waiver in saved {
+    var covered = List<Text>()
+    for check, name in check_names {
+      if waiver.covers[check] { covered.push(name) }
+    }
+
+    if covered.is_empty() { continue }
+    texts = waiver.rules().map(rule => json.quote(rule.text)).join(",")
+    entries.push(
+      "\{\"id\":\"W{number}\",\"checks\":{json.encode(covered)},\"conditions\":[{texts}]}"
+    )
+  }
+
+  "[{entries.join(",")}]"
+}
+
+const model_targets = `
+  {
+    "integrated_loudness": {"target": -23.0, "tolerance": 0.2},
+    "true_peak": {"target": -1.0, "tolerance": 0.2},
+    "loudness_range": {"target": 10.0, "tolerance": 0.2}
+  }
+  `
+
+test "the report and the exit code match the model" (rows: List<Row>, saved: List<Saved>)
+    with scenarios {
+  scenarios.run(main, autostart: false, () => {
+    write_file("log.csv", log_file(rows))
+    write_file("waivers.json", waivers_file(saved))
+    write_file("targets.json", model_targets)
+    expect run_command(arguments) == model(rows, saved)
+  })
+}
+
+test "leaving a field blank never earns a waiver" (row: Row, saved: List<Saved>) {
+  blanked = each(Row { ..row, genre: :blank }, Row { ..row, year: :blank })
+  targets = checks.read_targets(model_targets)
+  in_force = waivers.read(waivers_file(saved))
+  programs = log.read(log_file([row, blanked]))
+  known = verdicts.judge(programs[0], targets, in_force).failures
+  for at, failure in verdicts.judge(programs[1], targets, in_force).failures {
+    :waived(ids) = failure.outcome else continue
+    expect known[at].outcome is :waived(earned) and ids.all(id => earned.has(id))
+  }
+}
