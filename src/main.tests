@@ -244,3 +244,31 @@ test "leaving a field blank never earns a waiver" (row: Row, saved: List<Saved>)
     expect known[at].outcome is :waived(earned) and ids.all(id => earned.has(id))
   }
 }
+
+// ## Damaged files
+
+type InputFile = log | waivers | targets
+
+// Changes one byte of an example file, or cuts the file off there.
+test "a damaged file gets a whole report or none" (file: InputFile, position: u16, new_byte: u8?)
+    with scenarios {
+  (name, text) = match file {
+    :log => ("log.csv", example_log)
+    :waivers => ("waivers.json", example_waivers)
+    :targets => ("targets.json", example_targets)
+  }
+
+  var contents = copy text.bytes
+  at = Int(position) % contents.size
+  if new_byte is some(byte) { contents[at] = byte } else { contents.truncate(at) }
+  with_example(() => {
+    write_file(name, contents)
+    outcome = run_command(arguments)
+    if outcome.exit_code == 2 {
+      expect outcome.stdout == "" and outcome.stderr.starts_with("loudness-waivers: {name}: ")
+    } else {
+      expect outcome.stderr == "" and outcome.stdout.ends_with(" to fix\n")
+      expect outcome.exit_code == if outcome.stdout.contains(": FIX\n") { 1 } else { 0 }
+    }
+  })
+}

@@ -58,9 +58,9 @@ fn describe_gap(gap: Gap) -> Text {
 }
 
 pub fn summarize(statuses: [Status]) -> Text {
-  passed = statuses.count(status => status is :pass)
-  waived = statuses.count(status => status is :waived)
-  to_fix = statuses.count(status => status is :fix)
+  passed = statuses.count(status => status is :pass).with_commas()
+  waived = statuses.count(status => status is :waived).with_commas()
+  to_fix = statuses.count(status => status is :fix).with_commas()
   programs = statuses.size.with_noun("program", "programs")
   "{programs}: {passed} passed, {waived} waived, {to_fix} to fix\n"
 }

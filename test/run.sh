@@ -1,0 +1,54 @@
+#!/bin/sh
+# Runs the built program, $PROGRAM, on a large log and with output that can't be written.
+set -eu
+
+expect_exit() {
+  expected=$1
+  shift
+  code=0
+  "$@" 2> err || code=$?
+  [ "$code" = "$expected" ] || { echo "expected exit $expected, got $code: $(cat err)" >&2; exit 1; }
+}
+
+cat > targets.json <<'END'
+{
+  "integrated_loudness": {"target": -23.0, "tolerance": 0.5},
+  "true_peak": {"target": -1.0, "tolerance": 0.0, "is_ceiling": true},
+  "loudness_range": {"target": 10.0, "tolerance": 8.0}
+}
+END
+
+# 100,000 programs, all too quiet, in 100 series. The first 50 series each have a waiver.
+awk 'BEGIN {
+  print "program,integrated_loudness,true_peak,loudness_range,series,year"
+  for (i = 0; i < 100000; i++) printf "P%d,-25.0,-2.0,9.0,%d,1974\n", i, i % 100
+}' > log.csv
+
+awk 'BEGIN {
+  print "["
+  for (i = 0; i < 50; i++) {
+    printf "%s{\"id\": \"W%d\", \"checks\": [\"integrated_loudness\"], ", (i ? "," : ""), i
+    printf "\"conditions\": [\"series = %d\", \"year < 1990\"]}\n", i
+  }
+  print "]"
+}' > waivers.json
+
+awk 'BEGIN {
+  failure = "  integrated_loudness -25.0 LUFS (target -23.0 +/- 0.5)"
+  for (i = 0; i < 100000; i++) {
+    if (i % 100 < 50) printf "P%d: WAIVED\n%s: waived by W%d\n", i, failure, i % 100
+    else printf "P%d: FIX\n%s: to fix\n", i, failure
+  }
+  print "100,000 programs: 0 passed, 50,000 waived, 50,000 to fix"
+}' > expected
+
+expect_exit 1 "$PROGRAM" log.csv waivers.json --targets targets.json > out
+cmp expected out
+
+# A report that was lost mustn't look like a clean one.
+head -n 2 log.csv > one.csv
+expect_exit 0 "$PROGRAM" one.csv waivers.json --targets targets.json > out
+if [ -w /dev/full ]; then
+  expect_exit 3 "$PROGRAM" one.csv waivers.json --targets targets.json > /dev/full
+  grep -q 'the report is incomplete' err
+fi
