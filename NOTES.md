@@ -19,3 +19,20 @@
    unwaived, with a note that names the missing field.
 4. Every failing check is in the verdict exactly once, and no passing check is.
 5. Every program in the log gets a verdict, or else the run is refused and none does.
+
+## Other rules
+- Verdicts follow the log's order. A verdict's failures go integrated loudness, true peak, loudness
+  range.
+- Spaces around a cell, a column's name or a waiver's id are dropped. Rows with only blank cells and
+  columns with no name are skipped. Names and ids are case-sensitive.
+- A log is refused if a program's id is blank, or a measurement is blank or isn't a number.
+- A column that the log doesn't have is a missing field, and not an error.
+- A missing field doesn't matter if the rest of its condition settles the answer, as a true side of
+  an `or` does.
+- An undecided condition gets its note even if another condition of that waiver isn't met.
+- A waiver is refused if its id is blank or repeated, or it has no checks or no conditions. The
+  condition `true` matches every program.
+- A condition is refused if it compares two fields or two values (so `genre = music` is caught), uses
+  `null`, has an empty `in` list, or gives `contains`, `starts_with` or `like` anything but text.
+- An unknown or repeated name in either JSON file is refused.
+- Control characters from a file, such as a line break in an id, are shown as U+FFFD in the report.
