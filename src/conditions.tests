@@ -1,3 +1,5 @@
+import ./formulas { Cells, Column, Formula }
+
 fn answer(condition: Str, cells: [(Str, Str)]) -> Answer {
   var fields = Fields()
   for (field, cell) in cells { fields[field] = cell }
@@ -108,5 +110,69 @@ test "whatever is compared, an undecided condition has a field to name" {
     expect answer(condition, [("x", other.cell)]) is :met
       | :unmet
       | :undecided([:unreadable("x", _, _)])
+  }
+}
+
+// ## Drawn conditions
+
+fn answer_formula(formula: Formula, cells: Cells) -> Answer {
+  var fields = Fields()
+  for column in Column.all {
+    if cells.text(column) != "" { fields[column.name] = cells.text(column) }
+  }
+
+  parse(formula.source()).answer(fields)
+}
+
+table Column.kind(self) -> Kind {
+  :title   => :text
+  :minutes => :number
+  :aired   => :date
+  :live    => :flag
+}
+
+fn model_answer(formula: Formula, cells: Cells) -> Answer {
+  match formula.truth(cells) {
+    :yes => :met
+    :no => :unmet
+    :unknown => :undecided(formula.lacking(cells).map(column => match cells.text(column) {
+      "" => Gap.missing(column.name)
+      else => Gap.unreadable(column.name, cells.text(column), column.kind())
+    }))
+  }
+}
+
+// The rows in which every column has the same rank, or is blank, or is garbled.
+fn uniform_rows() -> List<Cells> {
+  cells: List<formulas.Cell> = [:value(0), :value(1), :value(2), :blank, :garbled]
+  cells.map(cell => Cells { by_column: [cell; 4] })
+}
+
+test "every comparison of every kind matches the model" {
+  (column, operator, rank) = (each(Column.all), each(formulas.Operator.all), each(0..3))
+  formula = each(Formula.compare(column, operator, rank), :compare_reversed(rank, operator, column))
+  for cells in uniform_rows() {
+    expect answer_formula(formula, cells) == model_answer(formula, cells)
+  }
+}
+
+test "a condition's answer and its gaps match the model" (formula: Formula, rows: List<Cells>) {
+  for cells in rows + uniform_rows() {
+    expect answer_formula(formula, cells) == model_answer(formula, cells)
+  }
+}
+
+test "an answer stands whatever the missing or unreadable cells held" (
+  formula: Formula,
+  cells: Cells,
+  fillers: List<Cells>,
+) {
+  given = answer_formula(formula, cells)
+  if given is :undecided(_) { return }
+
+  // A garbled cell isn't a gap to a condition that reads it as text.
+  if formula.source().contains("n/a") and cells.by_column.has(:garbled) { return }
+  for filler in fillers + uniform_rows() {
+    expect answer_formula(formula, cells.filled_from(filler)) == given
   }
 }
