@@ -1,5 +1,6 @@
 // These tests run the real main on a simulated machine.
 import server/scenarios { CommandResult, run_command, write_file }
+import ./formulas { Cells, Column, Formula }
 
 const example_log: Str = embed "../example/log.csv"
 const example_waivers: Str = embed "../example/waivers.json"
@@ -90,15 +91,17 @@ type Year = old | recent | garbled | blank
 // How far a measurement is from its target in tenths. The tolerance is 2.
 type Offset = Int where -3 <= it <= 3
 
-data Row { offsets: [Offset; 3], genre: Genre, year: Year }
+data Row { offsets: [Offset; 3], genre: Genre, year: Year, cells: Cells }
 
-table Rule     | text: Str {
+table Preset   | text: Str {
   music        | "genre = 'music'"
   not_sport    | "genre != 'sport'"
   old          | "year < 1990"
   music_or_old | "genre starts_with 'mus' or not year >= 1990"
   hot          | "true_peak > -1.0"
 }
+
+type Rule = preset(Preset) | drawn(Formula)
 
 data Saved { covers: [Bool; 3], first: Rule, second: Rule? }
 
@@ -114,8 +117,32 @@ fn Saved.rules(self) -> List<Rule> {
   if @second is some(second) { [@first, second] } else { [@first] }
 }
 
+fn Rule.text(self) -> Text {
+  match self {
+    :preset(preset) => preset.text
+    :drawn(formula) => formula.source()
+  }
+}
+
 // Returns whether the row meets the rule, or none and what's lacking.
 fn Rule.test(self, row: Row) -> (Bool?, Text) {
+  match self {
+    :preset(preset) => preset.test(row)
+    :drawn(formula) => match formula.truth(row.cells) {
+      :yes => (true, "")
+      :no => (false, "")
+      :unknown => (none, formula.lacking(row.cells).map(column => lack(row, column)).join("; "))
+    }
+  }
+}
+
+fn lack(row: Row, column: Column) -> Text {
+  cell = row.cells.text(column)
+  if cell == "" { return "{column.name} is missing" }
+  "{column.name} is \"{cell}\", which isn't {column.expected}"
+}
+
+fn Preset.test(self, row: Row) -> (Bool?, Text) {
   no_year = if row.year is :blank {
     "year is missing"
   } else {
@@ -146,7 +173,7 @@ fn model_outcome(row: Row, check: Int, saved: [Saved]) -> Text {
     if waiver.rules().all(rule => rule.test(row).0 == true) { cited.push("W{number}") }
     for rule in waiver.rules() {
       (none, lacking) = rule.test(row) else continue
-      notes += "    note: waiver W{number} can't decide `{rule.text}`: {lacking}\n"
+      notes += "    note: waiver W{number} can't decide `{rule.text()}`: {lacking}\n"
     }
   }
 
@@ -182,10 +209,11 @@ fn model(rows: [Row], saved: [Saved]) -> CommandResult {
 }
 
 fn log_file(rows: [Row]) -> Text {
-  var text = "genre,program,{check_names.join(",")},year\n"
+  var text = "genre,program,{check_names.join(",")},title,minutes,aired,live,year\n"
   for number, row in rows {
     text += "{if row.genre is :blank { "" } else { row.genre.name }},P{number},"
     for check, offset in row.offsets { text += "{tenths(target_tenths[check] + offset)}," }
+    for column in Column.all { text += "{row.cells.text(column)}," }
     text += match row.year {
       :old => "1989\n"
       :recent => "1990\n"
@@ -206,7 +234,7 @@ fn waivers_file(saved: [Saved]) -> Text {
     }
 
     if covered.is_empty() { continue }
-    texts = waiver.rules().map(rule => json.quote(rule.text)).join(",")
+    texts = waiver.rules().map(rule => json.quote(rule.text())).join(",")
     entries.push(
       "\{\"id\":\"W{number}\",\"checks\":{json.encode(covered)},\"conditions\":[{texts}]}"
     )
@@ -233,8 +261,22 @@ test "the report and the exit code match the model" (rows: List<Row>, saved: Lis
   })
 }
 
+fn Row.without(self, column: Column) -> Row {
+  var row = self
+  row.cells.by_column[Int(column)] = :blank
+  row
+}
+
 test "leaving a field blank never earns a waiver" (row: Row, saved: List<Saved>) {
-  blanked = each(Row { ..row, genre: :blank }, Row { ..row, year: :blank })
+  blanked = each(
+    Row { ..row, genre: :blank },
+    Row { ..row, year: :blank },
+    row.without(:title),
+    row.without(:minutes),
+    row.without(:aired),
+    row.without(:live),
+  )
+
   targets = checks.read_targets(model_targets)
   in_force = waivers.read(waivers_file(saved))
   programs = log.read(log_file([row, blanked]))
