@@ -33,6 +33,7 @@
 - A waiver is refused if its id is blank or repeated, or it has no checks or no conditions. The
   condition `true` matches every program.
 - A condition is refused if it compares two fields or two values (so `genre = music` is caught), uses
-  `null`, has an empty `in` list, or gives `contains`, `starts_with` or `like` anything but text.
+  `null`, has an empty `in` list or a blank field name, or gives `contains`, `starts_with` or `like`
+  anything but text.
 - An unknown or repeated name in either JSON file is refused.
 - Control characters from a file, such as a line break in an id, are shown as U+FFFD in the report.

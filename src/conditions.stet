@@ -5,6 +5,7 @@
 import decimal
 import filters { Filter, Operand, Value }
 import time
+import unicode
 import ./log { Fields }
 
 pub table Kind | description: Str {
@@ -67,6 +68,11 @@ fn bind_comparison(
   kind = kind_of(value) else fail null_comparison()
   if name.levels_up > 0 {
     fail InvalidCondition { reason: "a field can't begin with ^" }
+  }
+
+  // The log skips a column with no name, and a note would have no field to name.
+  if unicode.trim(name.text).is_empty() {
+    fail InvalidCondition { reason: "a field's name can't be blank" }
   }
 
   if comparison is :contains | :starts_with | :like and kind is not :text {

@@ -78,6 +78,7 @@ test "a condition that no program could decide is refused" {
   expect refusal("source starts_with 19") == "starts_with needs text in quotes"
   expect refusal("series.genre = 1").contains("backticks")
   expect refusal("^genre = 1").contains("^")
+  expect refusal(each("`` = 1", "` ` in (1)")) == "a field's name can't be blank"
 }
 
 test "a deep condition is either refused or decided" {
