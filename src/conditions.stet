@@ -15,11 +15,13 @@ pub table Kind | description: Str {
   flag         | "true or false"
 }
 
-// A field, and the kind of value to read from it.
-data Lookup { field: Text, kind: Kind }
+// A comparison of one field with a value. The cell is read as `kind`, and `filter` compares it.
+type Test { field: Text, kind: Kind, filter: Filter }
 
-// The names in `filter` are keys of `lookups`, since one field may be read as several kinds.
-pub type Condition { pub readonly text: Text, filter: Filter, lookups: Map<Text, Lookup> }
+// `filters` can join tests too, but a proof can't follow it through a condition of any depth.
+type Clause = test(Test) | all_of(List<Clause>) | any_of(List<Clause>) | none_of(List<Clause>)
+
+pub type Condition { pub readonly text: Text, clause: Clause }
 
 // What a condition needs to know about a program, and the log doesn't say.
 pub type Gap = missing(field: Text) | unreadable(field: Text, cell: Text, expected: Kind)
@@ -31,22 +33,19 @@ pub data InvalidCondition { reason: Text }
 // Beyond bad syntax, this refuses a condition that no program's fields could decide.
 pub fn parse(text: Str) -> Condition {
   parsed = filters.parse(text) catch e { fail InvalidCondition { reason: e.public_message() } }
-  var lookups = Map<Text, Lookup>()
-  filter = bind(parsed, edit lookups)
-  if filter.paths() is none { fail InvalidCondition { reason: "it's nested too deeply" } }
-  Condition { text, filter, lookups }
+  Condition { text, clause: bind(parsed) }
 }
 
-// Replaces each field's name with the key of a lookup, which it adds to `lookups`.
-fn bind(filter: Filter, edit lookups: Map<Text, Lookup>) -> Filter {
+// Gives each comparison its field and the kind of value to read from it.
+fn bind(filter: Filter) -> Clause {
   match filter {
-    :all_of(parts) => :all_of(parts.map(part => bind(part, edit lookups)))
-    :any_of(parts) => :any_of(parts.map(part => bind(part, edit lookups)))
-    :none_of(parts) => :none_of(parts.map(part => bind(part, edit lookups)))
-    :compare(left, comparison, right) => bind_comparison(left, comparison, right, edit lookups)
+    :all_of(parts) => :all_of(parts.map(bind))
+    :any_of(parts) => :any_of(parts.map(bind))
+    :none_of(parts) => :none_of(parts.map(bind))
+    :compare(left, comparison, right) => :test(bind_comparison(left, comparison, right))
     :one_of(_, []) => fail InvalidCondition { reason: "the list after `in` is empty" }
     :one_of(operand, values) =>
-      :any_of(values.map(value => bind_comparison(operand, :equal, :value(value), edit lookups)))
+      :any_of(values.map(value => Clause.test(bind_comparison(operand, :equal, :value(value)))))
     :is_null(_) => fail null_comparison()
     :exists(name, _) => fail InvalidCondition {
       reason: "{name.text} has no parts. If a column's name has a dot, put it in backticks",
@@ -54,12 +53,7 @@ fn bind(filter: Filter, edit lookups: Map<Text, Lookup>) -> Filter {
   }
 }
 
-fn bind_comparison(
-  left: Operand,
-  comparison: filters.Comparison,
-  right: Operand,
-  edit lookups: Map<Text, Lookup>,
-) -> Filter {
+fn bind_comparison(left: Operand, comparison: filters.Comparison, right: Operand) -> Test {
   (name, value) = match (left, right) {
     (:field(name), :value(value)) | (:value(value), :field(name)) => (name, value)
     else => fail InvalidCondition { reason: "compare a field with a value, and put text in quotes" }
@@ -79,14 +73,7 @@ fn bind_comparison(
     fail InvalidCondition { reason: "{comparison.name} needs text in quotes" }
   }
 
-  key = "{kind.name} {name.text}"
-  lookups[key] = Lookup { field: name.text, kind }
-  bound = Operand.field(filters.Name { text: key })
-  if left is :field(_) {
-    :compare(bound, comparison, right)
-  } else {
-    :compare(left, comparison, bound)
-  }
+  Test { field: name.text, kind, filter: :compare(left, comparison, right) }
 }
 
 fn null_comparison() -> InvalidCondition {
@@ -121,34 +108,57 @@ fn Kind.read(self, cell: Str) -> Value? {
 }
 
 // A missing field has to be none and not null, or `genre != "news"` would be true of it.
-fn Lookup.value(self, fields: Fields) -> Value? { @kind.read(try fields.get(@field)) }
+fn Test.decide(self, fields: Fields) -> Bool? {
+  @filter.evaluate(_ => @kind.read(try fields.get(@field)), (_, _) => none)
+}
 
-fn Lookup.gap(self, fields: Fields) -> Gap? {
+fn Test.gap(self, fields: Fields) -> Gap? {
   cell = fields.get(@field) else return :missing(@field)
   if @kind.read(cell) is none { :unreadable(@field, cell, @kind) } else { none }
 }
 
-// A gap leaves the condition undecided unless its other parts settle it, as a true side of an `or`
-// does.
+// A gap leaves a clause undecided unless its other parts settle it, as a true side of an `or` does.
+fn Clause.decide(self, fields: Fields) -> Bool? {
+  match self {
+    :test(test) => test.decide(fields)
+    :all_of(parts) => not try has_part(parts, false, fields)
+    :any_of(parts) => has_part(parts, true, fields)
+    :none_of(parts) => not try has_part(parts, true, fields)
+  }
+}
+
+// Returns whether some part comes out as `wanted`, or none if only an undecided one might.
+fn has_part(parts: [Clause], wanted: Bool, fields: Fields) -> Bool? {
+  var has_undecided = false
+  for part in parts {
+    decision = part.decide(fields)
+    if decision == wanted { return true }
+    if decision is none { has_undecided = true }
+  }
+
+  if has_undecided { none } else { false }
+}
+
+fn Clause.add_gaps(self, fields: Fields, edit gaps: List<Gap>) {
+  match self {
+    :test(test) => if test.gap(fields) is some(gap) { gaps.push_unique(gap) }
+    :all_of(parts) | :any_of(parts) | :none_of(parts) => for part in parts {
+      part.add_gaps(fields, edit gaps)
+    }
+  }
+}
+
 pub fn Condition.answer(self, fields: Fields) -> Answer {
-  decision = @filter.evaluate(name => @lookup(name).value(fields), (_, _) => none)
-  match decision {
+  match @clause.decide(fields) {
     some(true) => :met
     some(false) => :unmet
     none => :undecided(@gaps(fields))
   }
 }
 
-fn Condition.lookup(self, name: filters.Name) -> read Lookup {
-  @lookups.get(name.text) else panic("bind adds a lookup for every name")
-}
-
 fn Condition.gaps(self, fields: Fields) -> List<Gap> {
   var gaps = List<Gap>()
-  for _, lookup in @lookups {
-    if lookup.gap(fields) is some(gap) { gaps.push_unique(gap) }
-  }
-
+  @clause.add_gaps(fields, edit gaps)
   if gaps.is_empty() {
     panic("parse refuses whatever else could leave a condition undecided")
   }
