@@ -17,6 +17,7 @@ pub table Kind | description: Str {
 
 // A comparison of one field with a value. The cell is read as `kind`, and `filter` compares it.
 type Test { field: Text, kind: Kind, filter: Filter }
+  claim is_comparison_of(@kind, @filter)
 
 // `filters` can join tests too, but a proof can't follow it through a condition of any depth.
 type Clause = test(Test) | all_of(List<Clause>) | any_of(List<Clause>) | none_of(List<Clause>)
@@ -54,9 +55,16 @@ fn bind(filter: Filter) -> Clause {
 }
 
 fn bind_comparison(left: Operand, comparison: filters.Comparison, right: Operand) -> Test {
-  (name, value) = match (left, right) {
+  (name, written) = match (left, right) {
     (:field(name), :value(value)) | (:value(value), :field(name)) => (name, value)
     else => fail InvalidCondition { reason: "compare a field with a value, and put text in quotes" }
+  }
+
+  // A number's cell is read as a decimal, and two of those can always be compared.
+  value: Value = if written is :int(whole) {
+    :decimal(decimal.Unbounded.of_int(whole))
+  } else {
+    written
   }
 
   kind = kind_of(value) else fail null_comparison()
@@ -73,7 +81,13 @@ fn bind_comparison(left: Operand, comparison: filters.Comparison, right: Operand
     fail InvalidCondition { reason: "{comparison.name} needs text in quotes" }
   }
 
-  Test { field: name.text, kind, filter: :compare(left, comparison, right) }
+  filter: Filter = if left is :field(_) {
+    :compare(left, comparison, :value(value))
+  } else {
+    :compare(:value(value), comparison, right)
+  }
+
+  Test { field: name.text, kind, filter }
 }
 
 fn null_comparison() -> InvalidCondition {
@@ -83,14 +97,17 @@ fn null_comparison() -> InvalidCondition {
 fn kind_of(value: Value) -> Kind? {
   match value {
     :text(_) => :text
-    :int(_) | :float(_) | :decimal(_) => :number
+    :decimal(_) => :number
     :date(_) | :time(_) => :date
     :bool(_) => :flag
-    :null => none
+    :null | :int(_) | :float(_) => none  // An int is made a decimal, and the parser has no floats.
   }
 }
 
 fn Kind.read(self, cell: Str) -> Value? {
+  claim if result is some(value) { kind_of(value) == self }
+  claim if self is :text { result is some(:text(text)) and text == cell }
+
   match self {
     :text => :text(cell)
     :number => :decimal(try decimal.Unbounded.read(cell))
@@ -109,6 +126,9 @@ fn Kind.read(self, cell: Str) -> Value? {
 
 // A missing field has to be none and not null, or `genre != "news"` would be true of it.
 fn Test.decide(self, fields: Fields) -> Bool? {
+  claim (result is not none) == @can_read(fields)
+  claim result == @meaning(fields)
+
   @filter.evaluate(_ => @kind.read(try fields.get(@field)), (_, _) => none)
 }
 
@@ -119,6 +139,9 @@ fn Test.gap(self, fields: Fields) -> Gap? {
 
 // A gap leaves a clause undecided unless its other parts settle it, as a true side of an `or` does.
 fn Clause.decide(self, fields: Fields) -> Bool? {
+  claim (result == true) == @is_known(true, fields)
+  claim (result == false) == @is_known(false, fields)
+
   match self {
     :test(test) => test.decide(fields)
     :all_of(parts) => not try has_part(parts, false, fields)
@@ -129,6 +152,9 @@ fn Clause.decide(self, fields: Fields) -> Bool? {
 
 // Returns whether some part comes out as `wanted`, or none if only an undecided one might.
 fn has_part(parts: [Clause], wanted: Bool, fields: Fields) -> Bool? {
+  claim (result == true) == any part in parts { part.is_known(wanted, fields) }
+  claim (result == false) == every part in parts { part.is_known(not wanted, fields) }
+
   var has_undecided = false
   for part in parts {
     decision = part.decide(fields)
@@ -149,6 +175,9 @@ fn Clause.add_gaps(self, fields: Fields, edit gaps: List<Gap>) {
 }
 
 pub fn Condition.answer(self, fields: Fields) -> Answer {
+  claim (result is :met) == @is_known(true, fields)
+  claim (result is :unmet) == @is_known(false, fields)
+
   match @clause.decide(fields) {
     some(true) => :met
     some(false) => :unmet
@@ -164,4 +193,84 @@ fn Condition.gaps(self, fields: Fields) -> List<Gap> {
   }
 
   gaps
+}
+
+// ## What a condition means
+
+// One side is a field, and the other is a value of this kind that the comparison can take.
+spec fn is_comparison_of(kind: Kind, filter: Filter) -> Bool {
+  match filter {
+    :compare(:field(_), comparison, :value(value))
+      | :compare(:value(value), comparison, :field(_)) => kind_of(value) == kind
+        and (kind is :text or comparison is not :contains | :starts_with | :like)
+    else => false
+  }
+}
+
+spec fn Test.can_read(self, fields: Fields) -> Bool {
+  fields.get(@field) is some(cell) and @kind.read(cell) is not none
+}
+
+spec fn Test.meaning(self, fields: Fields) -> Bool? {
+  cell = try fields.get(@field)
+  value = try @kind.read(cell)
+  filters.meaning(@filter, _ => some(value), (_, _) => none)
+}
+
+// Whether the cells that can be read show the clause to be `truth`.
+spec fn Clause.is_known(self, truth: Bool, fields: Fields) -> Bool {
+  match self {
+    :test(test) => test.meaning(fields) == truth
+    :all_of(parts) if truth => every part in parts { part.is_known(true, fields) }
+    :all_of(parts) => any part in parts { part.is_known(false, fields) }
+    :any_of(parts) if truth => any part in parts { part.is_known(true, fields) }
+    :any_of(parts) => every part in parts { part.is_known(false, fields) }
+    :none_of(parts) if truth => every part in parts { part.is_known(false, fields) }
+    :none_of(parts) => any part in parts { part.is_known(true, fields) }
+  }
+}
+
+pub spec fn Condition.is_known(self, truth: Bool, fields: Fields) -> Bool {
+  @clause.is_known(truth, fields)
+}
+
+// Whether `other` has each cell of `fields` that the condition can read. It may have anything in
+// place of one that's missing or unreadable.
+pub spec fn Condition.only_gaps_differ(self, fields: Fields, other: Fields) -> Bool {
+  @clause.only_gaps_differ(fields, other)
+}
+
+spec fn Clause.only_gaps_differ(self, fields: Fields, other: Fields) -> Bool {
+  match self {
+    :test(test) => not test.can_read(fields) or other.get(test.field) == fields.get(test.field)
+    :all_of(parts) | :any_of(parts) | :none_of(parts) => every part in parts {
+      part.only_gaps_differ(fields, other)
+    }
+  }
+}
+
+// An answer never rests on what the log doesn't say.
+pub proof fn gaps_decide_nothing(condition: Condition, truth: Bool, fields: Fields, other: Fields) {
+  claim if condition.is_known(truth, fields) and condition.only_gaps_differ(fields, other) {
+    condition.is_known(truth, other)
+  }
+
+  clause_stays_known(condition.clause, truth, fields, other)
+}
+
+proof fn clause_stays_known(clause: Clause, truth: Bool, fields: Fields, other: Fields) {
+  claim if clause.is_known(truth, fields) and clause.only_gaps_differ(fields, other) {
+    clause.is_known(truth, other)
+  }
+
+  if clause is :all_of(parts) | :any_of(parts) | :none_of(parts) {
+    wanted = if clause is :none_of(_) { not truth } else { truth }
+    prove every part in parts {
+      if part.is_known(wanted, fields) and part.only_gaps_differ(fields, other) {
+        part.is_known(wanted, other)
+      }
+    } by {
+      clause_stays_known(part, wanted, fields, other)
+    }
+  }
 }

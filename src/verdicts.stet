@@ -53,7 +53,7 @@ spec fn passes(check: Check, program: Program, targets: Targets) -> Bool {
 
 spec fn entitles(waiver: Waiver, check: Check, fields: Fields) -> Bool {
   waiver.checks.has(check)
-    and every condition in waiver.conditions { condition.answer(fields) is :met }
+    and every condition in waiver.conditions { condition.is_known(true, fields) }
 }
 
 // A waived failure cites just the waivers that entitle it, and there's at least one. A failure to
@@ -136,5 +136,38 @@ pub proof fn nothing_airs_unapproved(
 pub proof fn good_programs_pass(program: Program, targets: Targets, waivers: [Waiver]) {
   claim if judge(program, targets, waivers) returns verdict {
     if every check: Check { passes(check, program, targets) } { verdict.status() is :pass }
+  }
+}
+
+// The harm to avoid: a program is let off because its row is blank or garbled. So whatever those
+// cells should have held, each waiver that's cited would still be earned.
+pub proof fn gaps_earn_no_waiver(
+  program: Program,
+  targets: Targets,
+  waivers: [Waiver],
+  corrected: Fields,
+) {
+  require every waiver in waivers {
+    every condition in waiver.conditions { condition.only_gaps_differ(program.fields, corrected) }
+  }
+
+  claim if judge(program, targets, waivers) returns verdict {
+    every failure in verdict.failures {
+      if failure.outcome is :waived(ids) {
+        every id in ids {
+          any waiver in waivers {
+            waiver.id == id and entitles(waiver, failure.check, corrected)
+          }
+        }
+      }
+    }
+  }
+
+  prove every waiver in waivers {
+    every condition in waiver.conditions {
+      if condition.is_known(true, program.fields) { condition.is_known(true, corrected) }
+    }
+  } by {
+    conditions.gaps_decide_nothing(condition, true, program.fields, corrected)
   }
 }
