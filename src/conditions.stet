@@ -166,9 +166,26 @@ fn has_part(parts: [Clause], wanted: Bool, fields: Fields) -> Bool? {
 }
 
 fn Clause.add_gaps(self, fields: Fields, edit gaps: List<Gap>) {
+  claim every gap: Gap {
+    gaps.has(gap) == ((old gaps).has(gap) or @has_gap(gap, fields))
+  }
+
+  claim if has_no_repeats(old gaps) { has_no_repeats(gaps) }
+  claim if gaps.is_empty() { (old gaps).is_empty() and @is_decided(fields) }
+
   match self {
     :test(test) => if test.gap(fields) is some(gap) { gaps.push_unique(gap) }
-    :all_of(parts) | :any_of(parts) | :none_of(parts) => for part in parts {
+    :all_of(parts) | :any_of(parts) | :none_of(parts) => for at, part in parts {
+      invariant every gap: Gap {
+        gaps.has(gap)
+          == ((old gaps).has(gap) or any done in parts[..at] { done.has_gap(gap, fields) })
+      }
+
+      invariant if has_no_repeats(old gaps) { has_no_repeats(gaps) }
+      invariant if gaps.is_empty() {
+        (old gaps).is_empty() and every done in parts[..at] { done.is_decided(fields) }
+      }
+
       part.add_gaps(fields, edit gaps)
     }
   }
@@ -177,22 +194,20 @@ fn Clause.add_gaps(self, fields: Fields, edit gaps: List<Gap>) {
 pub fn Condition.answer(self, fields: Fields) -> Answer {
   claim (result is :met) == @is_known(true, fields)
   claim (result is :unmet) == @is_known(false, fields)
+  claim if result is :undecided(gaps) { @lacks(gaps, fields) }
 
-  match @clause.decide(fields) {
-    some(true) => :met
-    some(false) => :unmet
-    none => :undecided(@gaps(fields))
+  // Nobody is sent to look for a field that's there and can be read.
+  claim if result is :undecided(gaps) {
+    every gap in gaps { is_real(gap, fields) }
   }
-}
 
-fn Condition.gaps(self, fields: Fields) -> List<Gap> {
+  if @clause.decide(fields) is some(is_met) {
+    return if is_met { :met } else { :unmet }
+  }
+
   var gaps = List<Gap>()
   @clause.add_gaps(fields, edit gaps)
-  if gaps.is_empty() {
-    panic("parse refuses whatever else could leave a condition undecided")
-  }
-
-  gaps
+  :undecided(gaps)
 }
 
 // ## What a condition means
@@ -230,8 +245,46 @@ spec fn Clause.is_known(self, truth: Bool, fields: Fields) -> Bool {
   }
 }
 
+spec fn Clause.is_decided(self, fields: Fields) -> Bool {
+  @is_known(true, fields) or @is_known(false, fields)
+}
+
 pub spec fn Condition.is_known(self, truth: Bool, fields: Fields) -> Bool {
   @clause.is_known(truth, fields)
+}
+
+// Whether the row is as the gap says: it has no such field, or has that cell, which can't be read.
+spec fn is_real(gap: Gap, fields: Fields) -> Bool {
+  match gap {
+    :missing(field) => not fields.has(field)
+    :unreadable(field, cell, expected) => fields.get(field) == cell and expected.read(cell) is none
+  }
+}
+
+// Whether the gap is real, and in a field that the clause reads.
+spec fn Clause.has_gap(self, gap: Gap, fields: Fields) -> Bool {
+  claim if result { is_real(gap, fields) }
+
+  match self {
+    :test(test) => is_real(gap, fields) and match gap {
+      :missing(field) => field == test.field
+      :unreadable(field, _, expected) => field == test.field and expected == test.kind
+    }
+    :all_of(parts) | :any_of(parts) | :none_of(parts) => any part in parts {
+      part.has_gap(gap, fields)
+    }
+  }
+}
+
+// Whether `gaps` has each of the condition's gaps once, and nothing else, and isn't empty.
+pub spec fn Condition.lacks(self, gaps: [Gap], fields: Fields) -> Bool {
+  gaps.size > 0
+    and has_no_repeats(gaps)
+    and every gap: Gap { gaps.has(gap) == @clause.has_gap(gap, fields) }
+}
+
+spec fn has_no_repeats(gaps: [Gap]) -> Bool {
+  every gap in gaps { gaps.count_of(gap) == 1 }
 }
 
 // Whether `other` has each cell of `fields` that the condition can read. It may have anything in
