@@ -2,7 +2,7 @@
 import ./checks { Check, Level, Target, Targets, is_within }
 import ./conditions { Gap }
 import ./log { Fields, Program }
-import ./waivers { Waiver }
+import ./waivers { Waiver, has_unique_ids }
 
 // A condition that couldn't be decided, in a waiver that covers the failing check.
 pub data Note { waiver: Text, condition: Text, gaps: List<Gap> }
@@ -56,31 +56,37 @@ spec fn entitles(waiver: Waiver, check: Check, fields: Fields) -> Bool {
     and every condition in waiver.conditions { condition.is_known(true, fields) }
 }
 
-// A waived failure cites just the waivers that entitle it, and there's at least one. A failure to
-// fix has no such waiver, and has a note for each undecided condition of those that cover it.
+// A waived failure cites just the waivers that entitle it, in their order, and there's at least
+// one. A failure to fix has no such waiver, and one note for each open question, in order.
 spec fn is_fair(outcome: Outcome, check: Check, fields: Fields, waivers: [Waiver]) -> Bool {
   match outcome {
-    :waived(ids) => ids.size > 0
-      and (every id in ids {
-        any waiver in waivers { waiver.id == id and entitles(waiver, check, fields) }
-      })
-      and (every waiver in waivers {
-        if entitles(waiver, check, fields) { ids.has(waiver.id) }
-      })
-    :to_fix(notes) => every waiver in waivers {
-      not entitles(waiver, check, fields)
-        and (if waiver.checks.has(check) { explains(notes, waiver, fields) })
-    }
+    :waived(ids) => ids.size > 0 and ids == earned(check, fields, waivers)
+    :to_fix(notes) => earned(check, fields, waivers).size == 0
+      and notes.map(note => (note.waiver, note.condition))
+        == waivers.flat_map(waiver => open_questions(waiver, check, fields))
+      and every note in notes {
+        any waiver in waivers { names_gaps(note, waiver, fields) }
+      }
   }
 }
 
-spec fn explains(notes: [Note], waiver: Waiver, fields: Fields) -> Bool {
-  every condition in waiver.conditions {
-    if condition.answer(fields) is :undecided(gaps) {
-      any note in notes {
-        note.waiver == waiver.id and note.condition == condition.text and note.gaps == gaps
-      }
-    }
+spec fn earned(check: Check, fields: Fields, waivers: [Waiver]) -> List<Text> {
+  waivers.filter(waiver => entitles(waiver, check, fields)).map(waiver => waiver.id)
+}
+
+// The waiver's id with the text of each of its undecided conditions, if it covers the check.
+spec fn open_questions(waiver: Waiver, check: Check, fields: Fields) -> List<(Text, Text)> {
+  if not waiver.checks.has(check) { return [] }
+  waiver.conditions
+    .filter(
+      condition => not condition.is_known(true, fields) and not condition.is_known(false, fields)
+    )
+    .map(condition => (waiver.id, condition.text))
+}
+
+spec fn names_gaps(note: Note, waiver: Waiver, fields: Fields) -> Bool {
+  note.waiver == waiver.id and any condition in waiver.conditions {
+    note.condition == condition.text and condition.lacks(note.gaps, fields)
   }
 }
 
@@ -94,14 +100,21 @@ fn decide(check: Check, fields: Fields, waivers: [Waiver]) -> Outcome {
   })
 
   if not ids.is_empty() { return :waived(ids) }
-  :to_fix(waivers.flat_map(waiver => notes_on(waiver, check, fields)))
+  var notes = List<Note>()
+  for waiver in waivers { notes += notes_on(waiver, check, fields) }
+  :to_fix(notes)
 }
 
 fn applies(waiver: Waiver, check: Check, fields: Fields) -> Bool {
+  claim result == entitles(waiver, check, fields)
+
   waiver.checks.has(check) and waiver.conditions.all(condition => condition.answer(fields) is :met)
 }
 
 fn notes_on(waiver: Waiver, check: Check, fields: Fields) -> List<Note> {
+  claim result.map(note => (note.waiver, note.condition)) == open_questions(waiver, check, fields)
+  claim every note in result { names_gaps(note, waiver, fields) }
+
   if not waiver.checks.has(check) { return [] }
   waiver.conditions.filter_map(condition => {
     :undecided(gaps) = condition.answer(fields) else return none
@@ -170,4 +183,27 @@ pub proof fn gaps_earn_no_waiver(
   } by {
     conditions.gaps_decide_nothing(condition, true, program.fields, corrected)
   }
+}
+
+// A citation leads to one waiver, and is made once, since `waivers.read` refuses a repeated id.
+pub proof fn no_waiver_is_cited_twice(program: Program, targets: Targets, waivers: [Waiver]) {
+  require has_unique_ids(waivers)
+
+  claim if judge(program, targets, waivers) returns verdict {
+    every failure in verdict.failures {
+      if failure.outcome is :waived(ids) {
+        every id in ids { ids.count_of(id) == 1 }
+      }
+    }
+  }
+
+  prove every check: Check, id: Text {
+    earned(check, program.fields, waivers).count_of(id) <= 1
+  } by {
+    earned_once(check, program.fields, waivers, id)
+  }
+}
+
+proof fn earned_once(check: Check, fields: Fields, waivers: [Waiver], id: Text) {
+  claim earned(check, fields, waivers).count_of(id) <= waivers.count(waiver => waiver.id == id)
 }

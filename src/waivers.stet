@@ -32,6 +32,8 @@ pub InvalidWaiver is Shown {
 // Returns every waiver in the order of the file, or fails at the first mistake. Unknown names are
 // refused, since one may be a restriction that its author expects to apply.
 pub fn read(text: Str) -> List<Waiver> {
+  claim if succeeds { has_unique_ids(result) }
+
   var waivers = List<Waiver>(), ids = Set<Text>()
   for entry in json.decode_strict<List<Entry>>(text) {
     id = unicode.trim(entry.id)
@@ -47,6 +49,10 @@ pub fn read(text: Str) -> List<Waiver> {
   }
 
   waivers
+}
+
+pub spec fn has_unique_ids(waivers: [Waiver]) -> Bool {
+  every id: Text { waivers.count(waiver => waiver.id == id) <= 1 }
 }
 
 fn read_condition(text: Str, id: Str) -> Condition {
