@@ -8,7 +8,7 @@ import system
 import ./checks { Targets }
 import ./log { Program }
 import ./report
-import ./verdicts { Status }
+import ./verdicts { Status, Verdict }
 import ./waivers { Waiver }
 
 // Applies saved waivers to a loudness measurement log, and prints a verdict for each program. Exits
@@ -48,6 +48,13 @@ fn locate(mistake: json.Error, text: Str) -> Text {
 }
 
 fn read_inputs(options: Options) -> Inputs {
+  claim if succeeds { waivers.has_unique_ids(result.waivers) }
+  claim if succeeds {
+    any io.read_text(path, _) returned text {
+      path.display() == options.log.path().display() and log.lists(text, result.programs)
+    }
+  }
+
   Inputs {
     targets: load(options.targets, checks.read_targets),
     waivers: load(options.waivers, waivers.read),
@@ -55,11 +62,32 @@ fn read_inputs(options: Options) -> Inputs {
   }
 }
 
+fn verdict_on(program: Program, inputs: Inputs) -> Verdict {
+  claim result.program == program.id
+  claim (result.status() is not :fix)
+    == verdicts.is_cleared(program, inputs.targets, inputs.waivers)
+
+  verdicts.judge(program, inputs.targets, inputs.waivers)
+}
+
 fn print_verdicts(inputs: Inputs) -> List<Status> {
+  // It prints each program's verdict once, in order, then a summary of those, and nothing else.
+  claim if succeeds {
+    io.printed()
+      == inputs.programs.flat_map(program => report.describe(verdict_on(program, inputs)).bytes)
+        + report.summarize(result).bytes
+  }
+
+  claim if succeeds {
+    result == inputs.programs.map(program => verdict_on(program, inputs).status())
+  }
+
+  claim if succeeds { result.has(:fix) != has_nothing_to_fix(inputs) }
+
   var statuses = List<Status>()
   io.with_stdout(add => {
     for program in inputs.programs {
-      verdict = verdicts.judge(program, inputs.targets, inputs.waivers)
+      verdict = verdict_on(program, inputs)
       add(report.describe(verdict))
       statuses.push(verdict.status())
     }
@@ -70,12 +98,29 @@ fn print_verdicts(inputs: Inputs) -> List<Status> {
   statuses
 }
 
+spec fn has_nothing_to_fix(inputs: Inputs) -> Bool {
+  every program in inputs.programs { verdicts.is_cleared(program, inputs.targets, inputs.waivers) }
+}
+
 fn report_error(exit_code: u8, message: Str) -> u8 {
   io.report(exit_code, "loudness-waivers: {system.unquoted_line(message)}")
 }
 
-fn main() -> u8 {
-  options = cli.read<Options>("loudness-waivers") catch e { return cli.report(e) }
+// Returns the exit code.
+fn check_log(options: Options) -> u8 {
+  claim result <= 3
+  claim if result <= 1 {
+    any read_inputs(given) returned inputs {
+      identical(given, options)
+        and (any print_verdicts(judged) returned _ { identical(judged, inputs) })
+        and (result == 0) == has_nothing_to_fix(inputs)
+    }
+  }
+
+  claim (result == 2) == (read_inputs failed _)
+  claim if result == 2 { print_verdicts never called }
+  claim (result == 3) == (print_verdicts failed _)
+  claim print_verdicts.calls.size <= 1
 
   // All of the input is read first, so that a mistake in it never leaves a partial report.
   inputs = read_inputs(options) catch e { return report_error(2, e.message) }
@@ -84,4 +129,14 @@ fn main() -> u8 {
   }
 
   if statuses.has(:fix) { 1 } else { 0 }
+}
+
+fn main() -> u8 {
+  claim cli.report called or any check_log(_) returned exit_code { result == exit_code }
+  claim check_log.calls.size <= 1
+  claim never uses print_verdicts except [check_log]
+  claim never uses Stdout except [print_verdicts, cli.read, cli.report]  // Those two print --help.
+
+  options = cli.read<Options>("loudness-waivers") catch e { return cli.report(e) }
+  check_log(options)
 }

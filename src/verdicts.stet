@@ -30,6 +30,9 @@ pub fn judge(program: Program, targets: Targets, waivers: [Waiver]) -> Verdict {
       and is_fair(failure.outcome, failure.check, program.fields, waivers)
   }
 
+  // Only a program with nothing left to fix escapes the mark FIX, and each of those does.
+  claim (result.status() is not :fix) == is_cleared(program, targets, waivers)
+
   var failures = List<Failure>()
   for check in Check.all {
     measured = program.measurements.of(check)
@@ -48,6 +51,14 @@ spec fn passes(check: Check, program: Program, targets: Targets) -> Bool {
     :integrated_loudness => is_within(measured.integrated_loudness, targets.integrated_loudness)
     :true_peak => is_within(measured.true_peak, targets.true_peak)
     :loudness_range => is_within(measured.loudness_range, targets.loudness_range)
+  }
+}
+
+// Whether the program has nothing left to fix.
+pub spec fn is_cleared(program: Program, targets: Targets, waivers: [Waiver]) -> Bool {
+  every check: Check {
+    passes(check, program, targets)
+      or any waiver in waivers { entitles(waiver, check, program.fields) }
   }
 }
 
