@@ -34,8 +34,22 @@ pub InvalidWaiver is Shown {
 pub fn read(text: Str) -> List<Waiver> {
   claim if succeeds { has_unique_ids(result) }
 
+  // No waiver loses a condition or gains a check on its way in, and none is left out.
+  claim if succeeds {
+    any json.decode_strict<List<Entry>>(given) returned entries {
+      given == text
+        and result.size == entries.size
+        and every at, waiver in result { is_entry(waiver, entries[at]) }
+    }
+  }
+
+  entries = json.decode_strict<List<Entry>>(text)
   var waivers = List<Waiver>(), ids = Set<Text>()
-  for entry in json.decode_strict<List<Entry>>(text) {
+  for at, entry in entries {
+    invariant waivers.size == at
+      and every done, waiver in waivers { is_entry(waiver, entries[done]) }
+    invariant every id: Text { waivers.count(waiver => waiver.id == id) == Int(ids.has(id)) }
+
     id = unicode.trim(entry.id)
     if ids.has(id) { fail InvalidWaiver { id, problem: :repeated_id } }
     if entry.checks.is_empty() { fail InvalidWaiver { id, problem: :no_checks } }
@@ -51,11 +65,20 @@ pub fn read(text: Str) -> List<Waiver> {
   waivers
 }
 
+spec fn is_entry(waiver: Waiver, entry: Entry) -> Bool {
+  waiver.id == unicode.trim(entry.id)
+    and waiver.checks == entry.checks
+    and waiver.conditions.size > 0
+    and waiver.conditions.map(condition => condition.text) == entry.conditions
+}
+
 pub spec fn has_unique_ids(waivers: [Waiver]) -> Bool {
   every id: Text { waivers.count(waiver => waiver.id == id) <= 1 }
 }
 
 fn read_condition(text: Str, id: Str) -> Condition {
+  claim if succeeds { result.text == text }
+
   conditions.parse(text) catch e {
     fail InvalidWaiver { id, problem: :bad_condition(text, e.reason) }
   }
