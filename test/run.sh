@@ -1,5 +1,6 @@
 #!/bin/sh
-# Runs the built program, $PROGRAM, on a large log and with output that can't be written.
+# Runs the built program, $PROGRAM, on a large log, on huge conditions, and with output
+# that can't be written.
 set -eu
 
 expect_exit() {
@@ -52,3 +53,28 @@ if [ -w /dev/full ]; then
   expect_exit 3 "$PROGRAM" one.csv waivers.json --targets targets.json > /dev/full
   grep -q 'the report is incomplete' err
 fi
+
+# Nor must one whose reader left early, as `head` does.
+awk 'NR == 1 || (NR - 2) % 100 < 50' log.csv > waived.csv
+expect_exit 0 "$PROGRAM" waived.csv waivers.json --targets targets.json > out
+{ "$PROGRAM" waived.csv waivers.json --targets targets.json || echo $? > code; } | head -n 1 > out
+[ "$(cat code)" = 141 ]
+
+# Writes a waiver whose condition is 100,000 copies of $1, and then one that one.csv meets.
+write_huge_waiver() {
+  awk -v part="$1" 'BEGIN {
+    printf "[{\"id\": \"H\", \"checks\": [\"integrated_loudness\"], \"conditions\": [\""
+    for (i = 0; i < 100000; i++) printf "%s", part
+    print "year = 1974\"]}]"
+  }' > huge.json
+}
+
+# A condition is walked by recursion, so a deep one has to be refused, and a long one stay shallow.
+write_huge_waiver 'not '
+expect_exit 2 "$PROGRAM" one.csv huge.json --targets targets.json
+grep -q 'nested more than' err
+write_huge_waiver 'genre = 1 or '
+expect_exit 0 "$PROGRAM" one.csv huge.json --targets targets.json > out
+write_huge_waiver 'genre = 1 and '
+expect_exit 1 "$PROGRAM" one.csv huge.json --targets targets.json > out
+grep -q '`: genre is missing$' out
