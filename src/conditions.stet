@@ -176,12 +176,6 @@ fn Clause.add_gaps(self, fields: Fields, edit gaps: List<Gap>) {
   match self {
     :test(test) => if test.gap(fields) is some(gap) { gaps.push_unique(gap) }
     :all_of(parts) | :any_of(parts) | :none_of(parts) => for at, part in parts {
-      invariant every gap: Gap {
-        gaps.has(gap)
-          == ((old gaps).has(gap) or any done in parts[..at] { done.has_gap(gap, fields) })
-      }
-
-      invariant if has_no_repeats(old gaps) { has_no_repeats(gaps) }
       invariant if gaps.is_empty() {
         (old gaps).is_empty() and every done in parts[..at] { done.is_decided(fields) }
       }

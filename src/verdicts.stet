@@ -208,13 +208,5 @@ pub proof fn no_waiver_is_cited_twice(program: Program, targets: Targets, waiver
     }
   }
 
-  prove every check: Check, id: Text {
-    earned(check, program.fields, waivers).count_of(id) <= 1
-  } by {
-    earned_once(check, program.fields, waivers, id)
-  }
-}
-
-proof fn earned_once(check: Check, fields: Fields, waivers: [Waiver], id: Text) {
-  claim earned(check, fields, waivers).count_of(id) <= waivers.count(waiver => waiver.id == id)
+  prove every check: Check, id: Text { earned(check, program.fields, waivers).count_of(id) <= 1 }
 }
