@@ -33,12 +33,20 @@ pub data InvalidCondition { reason: Text }
 
 // Beyond bad syntax, this refuses a condition that no program's fields could decide.
 pub fn parse(text: Str) -> Condition {
+  claim if succeeds {
+    result.text == text and any filters.parse(given, _) returned parsed {
+      given == text and result.clause.says(parsed)
+    }
+  }
+
   parsed = filters.parse(text) catch e { fail InvalidCondition { reason: e.public_message() } }
   Condition { text, clause: bind(parsed) }
 }
 
 // Gives each comparison its field and the kind of value to read from it.
 fn bind(filter: Filter) -> Clause {
+  claim if succeeds { result.says(filter) }
+
   match filter {
     :all_of(parts) => :all_of(parts.map(bind))
     :any_of(parts) => :any_of(parts.map(bind))
@@ -55,6 +63,8 @@ fn bind(filter: Filter) -> Clause {
 }
 
 fn bind_comparison(left: Operand, comparison: filters.Comparison, right: Operand) -> Test {
+  claim if succeeds { result.says(left, comparison, right) }
+
   (name, written) = match (left, right) {
     (:field(name), :value(value)) | (:value(value), :field(name)) => (name, value)
     else => fail InvalidCondition { reason: "compare a field with a value, and put text in quotes" }
@@ -205,6 +215,38 @@ pub fn Condition.answer(self, fields: Fields) -> Answer {
 }
 
 // ## What a condition means
+
+// Whether the clause has the filter's comparisons, all of them, and joined in the same way.
+spec fn Clause.says(self, filter: Filter) -> Bool {
+  match (self, filter) {
+    (:test(test), :compare(left, comparison, right)) => test.says(left, comparison, right)
+    (:all_of(parts), :all_of(written))
+      | (:any_of(parts), :any_of(written))
+      | (:none_of(parts), :none_of(written)) => parts.size == written.size
+        and every at, part in parts { part.says(written[at]) }
+    (:any_of(parts), :one_of(operand, values)) => parts.size == values.size
+      and every at, part in parts {
+        part is :test(test) and test.says(operand, :equal, :value(values[at]))
+      }
+    else => false
+  }
+}
+
+spec fn Test.says(self, left: Operand, comparison: filters.Comparison, right: Operand) -> Bool {
+  @filter is :compare(own_left, own_comparison, own_right)
+    and own_comparison == comparison
+    and @has_side(own_left, left)
+    and @has_side(own_right, right)
+}
+
+spec fn Test.has_side(self, own: Operand, written: Operand) -> Bool {
+  match written {
+    :field(name) => own is :field(_) and @field == name.text
+    :value(:int(whole)) =>
+      own is :value(:decimal(number)) and number == decimal.Unbounded.of_int(whole)
+    :value(_) => identical(own, written)
+  }
+}
 
 // One side is a field, and the other is a value of this kind that the comparison can take.
 spec fn is_comparison_of(kind: Kind, filter: Filter) -> Bool {

@@ -177,3 +177,26 @@ test "an answer stands whatever the missing or unreadable cells held" (
     expect answer_formula(formula, cells.filled_from(filler)) == given
   }
 }
+
+// A drawn condition has only two parts to a group, and parentheses around each.
+test "every part of a long group counts" {
+  place = each(0..6)
+  is_there = each(true, false)
+  cell = "{if is_there { place } else { 6 }}"
+  numbers = ["0", "1", "2", "3", "4", "5"]
+  any_is = numbers.map(number => "x = {number}").join(" or ")
+  none_is = numbers.map(number => "x != {number}").join(" and ")
+  for condition in [any_is, "x in ({numbers.join(", ")})", "not ({none_is})"] {
+    expect answer(condition, [("x", cell)]) == if is_there { :met } else { :unmet }
+  }
+
+  for condition in [none_is, "x not in ({numbers.join(", ")})", "not ({any_is})"] {
+    expect answer(condition, [("x", cell)]) == if is_there { :unmet } else { :met }
+  }
+}
+
+test "not binds tighter than and, and that tighter than or" {
+  (a, b, c) = (each(true, false), each(true, false), each(true, false))
+  expect answer("a or not b and c", [("a", "{a}"), ("b", "{b}"), ("c", "{c}")])
+    == if a or ((not b) and c) { :met } else { :unmet }
+}
