@@ -50,6 +50,14 @@ fn locate(mistake: json.Error, text: Str) -> Text {
 fn read_inputs(options: Options) -> Inputs {
   claim if succeeds { waivers.has_unique_ids(result.waivers) }
   claim if succeeds {
+    any waivers.read(text) returned saved {
+      identical(result.waivers, saved) and any io.read_text(path, _) returned contents {
+        path.display() == options.waivers.path().display() and contents == text
+      }
+    }
+  }
+
+  claim if succeeds {
     any io.read_text(path, _) returned text {
       path.display() == options.log.path().display() and log.lists(text, result.programs)
     }
@@ -132,7 +140,10 @@ fn check_log(options: Options) -> u8 {
 }
 
 fn main() -> u8 {
-  claim cli.report called or any check_log(_) returned exit_code { result == exit_code }
+  claim after cli.read<Options>(_, _, _, _, _) returned accepted {
+    any check_log(given) returned exit_code { identical(given, accepted) and result == exit_code }
+  }
+
   claim check_log.calls.size <= 1
   claim never uses print_verdicts except [check_log]
   claim never uses Stdout except [print_verdicts, cli.read, cli.report]  // Those two print --help.
