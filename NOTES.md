@@ -16,9 +16,11 @@
 2. A failure is waived only by a waiver that covers that check and whose every condition matches the
    program. The verdict cites that waiver.
 3. Missing information never earns a waiver. A condition that can't be decided leaves the failure
-   unwaived, with a note that names the missing field.
+   unwaived, with a note that names the missing field. A note never blames a field that its
+   condition could read.
 4. Every failing check is in the verdict exactly once, and no passing check is.
-5. Every program in the log gets a verdict, or else the run is refused and none does.
+5. Every program in the log gets exactly one verdict, or else the run is refused and none does.
+6. A run on a log exits with 0 only if its whole report was written and nothing is left to fix.
 
 ## Other rules
 - Verdicts follow the log's order. A verdict's failures go integrated loudness, true peak, loudness
@@ -30,10 +32,12 @@
 - A missing field doesn't matter if the rest of its condition settles the answer, as a true side of
   an `or` does.
 - An undecided condition gets its note even if another condition of that waiver isn't met.
+- Notes follow the order of the waivers and their conditions. A note names every field of its
+  condition that's missing or unreadable, even one in a part that's already settled.
 - A waiver is refused if its id is blank or repeated, or it has no checks or no conditions. The
   condition `true` matches every program.
 - A condition is refused if it compares two fields or two values (so `genre = music` is caught), uses
   `null`, has an empty `in` list or a blank field name, or gives `contains`, `starts_with` or `like`
-  anything but text.
+  anything but text. So is one that's nested more than 100 deep.
 - An unknown or repeated name in either JSON file is refused.
 - Control characters from a file, such as a line break in an id, are shown as U+FFFD in the report.

@@ -23,7 +23,8 @@ lost-episode: FIX
 ```
 
 It exits with 0 if there's nothing to fix, 1 if there is, 2 if an argument or a file can't be used
-(and then prints no verdict), and 3 if the report couldn't be written.
+(and then prints no verdict), and 3 if the report couldn't be written. If its reader leaves early, as
+`head` does, it exits with 141.
 
 ## The files
 All three are UTF-8, and example/ has one of each.
@@ -54,20 +55,51 @@ field that's missing, or that can't be read as its kind of value, that waiver do
 note names the field.
 
 ## What's proved
-These hold of every verdict that's worked out from the measurements, targets and waivers once
-they've been read:
+These hold for every input, in any run that doesn't crash or run out of memory.
 
+**Reading**
+- If the log is accepted, each row that isn't blank becomes one program, in order, with that row's
+  id, measurements and cells. No two programs have the same id.
+- If the waivers are accepted, each has the id, the checks and all the conditions of its entry. No two
+  have the same id. A condition keeps every comparison that was parsed, joined in the same way.
+
+**Conditions**
+- A comparison is decided exactly when its cell is there and can be read as its kind of value. A
+  condition is met, or not met, exactly when the decided comparisons settle its `and`, `or` and `not`.
+- A missing or unreadable field never earns a waiver. Each waiver that's cited would still apply
+  whatever those cells held.
+
+**Verdicts**
 - A check passes exactly when its measurement is within its own target's tolerance, bounds included.
 - Each failing check is in the verdict exactly once, and no passing check is.
 - A failure is waived exactly when some waiver covers the check and has all of its conditions met.
-  It cites all such waivers and no others.
-- A failure to fix has a note for each undecided condition in the waivers that cover it.
+  It cites all such waivers and no others, each once, in the order of the file.
+- A failure to fix has one note for each undecided condition in the waivers that cover it, in order,
+  and no other notes.
+- A note names at least one field. It names just those of its condition that really are missing or
+  unreadable.
 - A program is marked FIX exactly when it has a failure that isn't waived.
 
+**The command,** once its arguments are accepted
+- If it exits with 0 or 1, it has printed one verdict for each program in the log, in order, then the
+  summary, and nothing else.
+- That code is 0 exactly when every failure of every program is waived.
+- It returns 2 exactly when a file was refused, and then has printed no verdict. It returns 3 exactly
+  when it's told that a write failed.
+
 ## What's only tested
-Reading the three files, deciding whether one condition is met and which fields it lacks, giving each
-program in the log its verdict, the printed report and the exit code are only tested. The tests
-compare whole runs with a separate model of the spec, damage the files, and run 100,000 programs
-through the built command. That a note names at least one field is checked on every call.
+The proofs stop at these:
+
+- **The syntax** of the arguments, the JSON files and a condition, and reading the targets.
+- **Which files are refused.** No proof says that a good file is accepted.
+- **One cell's value:** reading it as a measurement, a number, a date or true or false, and what a
+  single comparison of that with a value comes to.
+- **The wording** of a verdict and of the summary, including its counts. The proofs say which verdicts
+  are printed, but not that the text shows all that's in one.
+- **The exit code** when the arguments are wrong or a pipe is closed.
+
+The tests draw conditions of every kind on rows with blank and garbled cells, and compare their
+answers, and whole runs, with a separate model of the spec. They also damage the files, and run
+100,000 programs and conditions of 100,000 parts through the built command.
 
 The log is held in memory, at about 1 KB for a row like the example's.
