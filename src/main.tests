@@ -75,6 +75,23 @@ test "a mistake in the waivers or the targets says where it is" with scenarios {
   })
 }
 
+test "a condition is refused if it has spaces that the log would drop" with scenarios {
+  with_example(() => {
+    write_file("log.csv", example_log.replace("music", "music "))
+    write_file("waivers.json", example_waivers.replace(`= \"music\"`, "!= 'music '"))
+    expect run_command(arguments) == refused(
+      "waivers.json: waiver MUSIC-1: condition `genre != 'music '`: "
+        + "remove the spaces around the text, since a cell's are dropped"
+    )
+
+    write_file("waivers.json", example_waivers.replace("year", "` year`"))
+    expect run_command(arguments) == refused(
+      "waivers.json: waiver ARCHIVE-7: condition `` year` < 1990`: "
+        + "remove the spaces around the field's name, since a column's are dropped"
+    )
+  })
+}
+
 test "a missing file or option exits with 2" with scenarios {
   with_example(() => {
     expect run_command("x {arguments.trim_prefix("log.csv ")}")
