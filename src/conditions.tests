@@ -1,3 +1,4 @@
+import csv
 import ./formulas { Cells, Column, Formula }
 
 fn answer(condition: Str, cells: [(Str, Str)]) -> Answer {
@@ -111,6 +112,51 @@ test "whatever is compared, an undecided condition has a field to name" {
     expect answer(condition, [("x", other.cell)]) is :met
       | :unmet
       | :undecided([:unreadable("x", _, _)])
+  }
+}
+
+// ## Conditions that are copied from a log
+
+type Piece = letter | digit | space | tab | no_break_space
+
+fn spell(pieces: [Piece]) -> Text {
+  pieces.map(piece => ["a", "7", " ", "\t", "\u{a0}"][Int(piece)]).join("")
+}
+
+// Answers the condition for a log that has this one cell in the column `name`.
+fn answer_in_log(condition: Str, name: Str, cell: Str) -> Answer {
+  var writer = csv.Writer.for_programs(',')
+  writer.write_row(["program", "integrated_loudness", "true_peak", "loudness_range", name])
+  writer.write_row(["P", "0", "0", "0", cell])
+  parse(condition).answer(log.read(writer.take_text())[0].fields)
+}
+
+// Each is true of a cell that has the text, with `before` and `after` around it.
+table Echo | source: Str             | before: Str | after: Str {
+  equal    | "NAME = TEXT"           | ""          | ""
+  reversed | "TEXT = NAME"           | ""          | ""
+  among    | "NAME in (TEXT)"        | ""          | ""
+  at_most  | "NAME <= TEXT"          | ""          | ""
+  at_least | "NAME >= TEXT"          | ""          | ""
+  pattern  | "NAME like TEXT"        | ""          | ""
+  prefix   | "NAME starts_with TEXT" | ""          | "z"
+  inside   | "NAME contains TEXT"    | "z"         | "z"
+}
+
+test "a condition that's copied from a row is met by it, or is refused for a stray space" (
+  before: List<Piece>,
+  after: List<Piece>,
+) {
+  echo = each(Echo.all)
+  word = "{spell(before)}x{spell(after)}"
+  (name, text) = each((word, "x"), ("x", word))
+  condition = echo.source.replace("NAME", "`{name}`").replace("TEXT", "'{text}'")
+  cell = "{echo.before}{text}{echo.after}"
+  if refusal(condition) == "accepted" {
+    expect answer_in_log(condition, name, cell) == :met
+    expect answer_in_log("not {condition}", name, cell) == :unmet
+  } else {
+    expect unicode.trim(name) != name or unicode.trim(cell) != cell
   }
 }
 
