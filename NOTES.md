@@ -39,5 +39,8 @@
 - A condition is refused if it compares two fields or two values (so `genre = music` is caught), uses
   `null`, has an empty `in` list or a blank field name, or gives `contains`, `starts_with` or `like`
   anything but text. So is one that's nested more than 100 deep.
+- A condition is also refused if it has a space that the log would drop: around a field's name, or
+  around a text. The text after `contains` may have spaces at either end, and `starts_with`'s at its
+  end.
 - An unknown or repeated name in either JSON file is refused.
 - Control characters from a file, such as a line break in an id, are shown as U+FFFD in the report.

@@ -87,6 +87,18 @@ fn bind_comparison(left: Operand, comparison: filters.Comparison, right: Operand
     fail InvalidCondition { reason: "a field's name can't be blank" }
   }
 
+  if unicode.trim(name.text) != name.text {
+    fail InvalidCondition {
+      reason: "remove the spaces around the field's name, since a column's are dropped",
+    }
+  }
+
+  if value is :text(text) and has_stray_space(text, comparison) {
+    fail InvalidCondition {
+      reason: "remove the spaces around the text, since a cell's are dropped",
+    }
+  }
+
   if comparison is :contains | :starts_with | :like and kind is not :text {
     fail InvalidCondition { reason: "{comparison.name} needs text in quotes" }
   }
@@ -98,6 +110,16 @@ fn bind_comparison(left: Operand, comparison: filters.Comparison, right: Operand
   }
 
   Test { field: name.text, kind, filter }
+}
+
+// Whether the text has a space where the cell begins or ends. No cell has one there, so
+// `genre != "news "` would be met by every program, even one that's logged as "news ".
+fn has_stray_space(text: Str, comparison: filters.Comparison) -> Bool {
+  match comparison {
+    :contains => false
+    :starts_with => text.chars.first() is some(first) and first.is_space()
+    :equal | :less | :at_most | :greater | :at_least | :like => unicode.trim(text) != text
+  }
 }
 
 fn null_comparison() -> InvalidCondition {
