@@ -19,6 +19,17 @@ test "a spreadsheet's byte-order mark, spaces, quotes and empty rows are underst
   expect programs[0].fields.get("integrated_loudness") == "-23.0"
 }
 
+test "a blank row is skipped, whatever its length, and even above the header" {
+  blank = each("  ", "\t", ",", ",,,,", ",,,,,,,", `""`)
+  text = each("{header}A,-23,-2,7,\n{blank}\n", "{blank}\n{header}A,-23,-2,7,\n")
+  expect read(text).map(program => program.id) == ["A"]
+}
+
+test "columns whose names are only spaces are skipped" {
+  expect read(" , ,{header}x,y,A,-23,-2,7,\n")[0].fields.keys()
+    == ["program", "integrated_loudness", "true_peak", "loudness_range"]
+}
+
 test "a blank cell is a missing field" {
   expect not read("{header}A,-23,-2,7,{each("", "  ", "\u{a0}")}\n")[0].fields.has("genre")
 }
