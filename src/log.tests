@@ -63,3 +63,35 @@ test "a short row or a repeated column is refused" {
   expect read("{header}A,-23,-2,7\n") fails csv.ParseError { line: 2, kind: :wrong_cell_count }
   expect read("genre ,{header}") fails csv.ParseError { kind: :duplicate_column, .. }
 }
+
+// ## Drawn layouts
+
+table Blank | text: Str {
+  empty     | ""
+  space     | " "
+  tab       | "\t"
+  no_break  | "\u{a0}"
+  quoted    | `""`
+}
+
+// Something that carries no information. Its position wraps around.
+type Filler = row(position: u8, cells: List<Blank>) | column(position: u8, name: Blank)
+
+test "blank rows and nameless columns change nothing, wherever they are" (fillers: List<Filler>) {
+  plain = "{header}A,-23,-2,7,news\nB,-20.5,0.1,19,\n"
+  var rows = plain.lines().map(line => line.split(',').map(cell => Text(cell)))
+  for filler in fillers {
+    :column(position, name) = filler else continue
+    at = Int(position) % (rows[0].size + 1)
+    for number, edit row in rows {
+      row.insert(at, if number == 0 { name.text } else { "x" })
+    }
+  }
+
+  for filler in fillers {
+    :row(position, cells) = filler else continue
+    rows.insert(Int(position) % (rows.size + 1), cells.map(cell => Text(cell.text)))
+  }
+
+  expect read(rows.map(row => row.join(",")).join(each("\n", "\r\n"))) == read(plain)
+}
