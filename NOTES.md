@@ -25,9 +25,10 @@
 ## Other rules
 - Verdicts follow the log's order. A verdict's failures go integrated loudness, true peak, loudness
   range.
-- Spaces around a cell, a column's name or a waiver's id are dropped. Rows with only blank cells and
-  columns with no name are skipped. Names and ids are case-sensitive.
-- A log is refused if a program's id is blank, or a measurement is blank or isn't a number.
+- Spaces around a cell, a column's name or a waiver's id are dropped. Rows with only blank cells, even
+  above the header, and columns with no name are skipped. Names and ids are case-sensitive.
+- A log is refused if two columns have the same name, a row isn't as long as the header, a program's
+  id is blank, or a measurement is blank or isn't a number.
 - A column that the log doesn't have is a missing field, and not an error.
 - A missing field doesn't matter if the rest of its condition settles the answer, as a true side of
   an `or` does.

@@ -39,28 +39,22 @@ pub fn read(text: Str) -> List<Program> {
     every id: Text { result.count(program => program.id == id) <= 1 }
   }
 
-  var reader = csv.named_reader(text, ',')
-  spec header = reader.names
-  reader.rename_columns(name => unicode.trim(name))
-  require_column(reader, id_column)
-  for check in Check.all { require_column(reader, check.name) }
-
+  // `csv.named_reader` would refuse a blank row that's too short, or take it for the header.
+  var reader = csv.reader(text, ','), names = List<Text>()
   var programs = List<Program>(), lines_by_id = Map<Text, Size>()
   spec var rows = List<List<Text>>()
-  spec table = cells_below_header(text)
-  prove csv.is_next_row(header, csv.without_bom(text, true), ',', false)
-  prove reader.names.size == header.size
-    and every at in 0..header.size { reader.names[at] == unicode.trim(header[at]) }
-  spec names = reader.names
+  spec table = cells_of(text)
   while reader.next() {
-    invariant reader.names == names
-      and names.size > 0
-      and reader.separator_byte() == ','
-      and not reader.is_exact()
+    invariant reader.separator_byte() == ',' and not reader.is_exact()
     invariant rows.size <= table.size
       and table[rows.size..] == csv.table_of(reader.remaining(), ',')
     invariant csv.has_same_cells(rows, table[..rows.size])
-    invariant are_rows(programs, names, rows.filter(row => not is_blank(row)))
+    invariant if names.is_empty() {
+      programs.is_empty() and filled(rows).size == 0
+    } else {
+      are_header_and_rows(names, programs, filled(rows))
+    }
+
     invariant every id: Text {
       programs.count(program => program.id == id) == Int(lines_by_id.has(id))
     }
@@ -71,7 +65,13 @@ pub fn read(text: Str) -> List<Program> {
     if reader.row.all(cell => unicode.trim(cell).is_empty()) { continue }
 
     line = reader.line
-    program = read_program(fields_of(reader.names, reader.row), line)
+    if names.is_empty() {
+      names = read_header(reader.row, line)
+      continue
+    }
+
+    if reader.row.size != names.size { fail csv.ParseError { line, kind: :wrong_cell_count } }
+    program = read_program(fields_of(names, reader.row), line)
     if lines_by_id.get(program.id) is some(first_line) {
       fail InvalidLog { line, problem: :repeated_id(program.id, first_line) }
     }
@@ -80,17 +80,44 @@ pub fn read(text: Str) -> List<Program> {
     programs.push(program)
   }
 
-  prove is_sheet_of(text, Sheet { header, names, rows })
+  if names.is_empty() {
+    fail InvalidLog { line: 1, problem: :missing_column(id_column) }
+  }
+
+  prove is_sheet_of(text, Sheet { rows, names }, programs)
   programs
 }
 
-fn require_column(reader: csv.Reader, name: Str) {
-  if not reader.names.any(column => column == name) {
-    fail InvalidLog { line: reader.line, problem: :missing_column(name) }
+// Returns each column's name, which is empty if it has none.
+fn read_header(row: [Text], line: Size) -> List<Text> {
+  claim if succeeds { are_names(result, row) }
+
+  names = row.map(cell => Text(unicode.trim(cell)))
+  var seen = Set<Text>()
+  for at, name in names {
+    invariant every other: Text { seen.has(other) == names[..at].has(other) }
+    invariant has_no_repeats(names[..at])
+
+    if seen.has(name) and not name.is_empty() {
+      fail csv.ParseError { line, kind: :duplicate_column }
+    }
+
+    seen.add(name)
+  }
+
+  require_column(names, id_column, line)
+  for check in Check.all { require_column(names, check.name, line) }
+  names
+}
+
+fn require_column(names: [Text], name: Str, line: Size) {
+  if not names.any(column => column == name) {
+    fail InvalidLog { line, problem: :missing_column(name) }
   }
 }
 
 fn fields_of(columns: [Text], row: [Text]) -> Fields {
+  require row.size == columns.size
   claim are_cells(result, columns, row)
 
   var fields = Fields()
@@ -124,26 +151,39 @@ fn read_level(fields: Fields, check: Check, line: Size) -> Level {
 
 // ## What it means to have read a log
 
-// A log's cells. `names` are those of `header` without their spaces.
-spec data Sheet { header: List<Text>, names: List<Text>, rows: List<List<Text>> }
+// All of a log's rows, and the names of its columns.
+spec data Sheet { rows: List<List<Text>>, names: List<Text> }
 
-// Whether there's one program for each row of the log that isn't blank, in order, and no others.
+// Whether the first row that isn't blank is the header, and there's one program for each of the
+// others that isn't, in order, and no more.
 pub spec fn lists(text: Str, programs: [Program]) -> Bool {
-  any sheet: Sheet {
-    is_sheet_of(text, sheet)
-      and are_rows(programs, sheet.names, sheet.rows.filter(row => not is_blank(row)))
-  }
+  any sheet: Sheet { is_sheet_of(text, sheet, programs) }
 }
 
-spec fn is_sheet_of(text: Str, sheet: Sheet) -> Bool {
-  csv.is_next_row(sheet.header, csv.without_bom(text, true), ',', false)
-    and csv.has_same_cells(sheet.rows, cells_below_header(text))
-    and sheet.names.size == sheet.header.size
-    and every at, name in sheet.names { name == trimmed(sheet.header[at]) }
+spec fn is_sheet_of(text: Str, sheet: Sheet, programs: [Program]) -> Bool {
+  csv.has_same_cells(sheet.rows, cells_of(text))
+    and are_header_and_rows(sheet.names, programs, filled(sheet.rows))
 }
 
-spec fn cells_below_header(text: Str) -> List<List<List<u8>>> {
-  csv.table_of(csv.after_records(csv.without_bom(text, true), ',', false, 1), ',')
+spec fn cells_of(text: Str) -> List<List<List<u8>>> {
+  csv.table_of(csv.without_bom(text, true), ',')
+}
+
+spec fn filled(rows: [List<Text>]) -> List<List<Text>> { rows.filter(row => not is_blank(row)) }
+
+spec fn are_header_and_rows(names: [Text], programs: [Program], rows: [List<Text>]) -> Bool {
+  rows.size > 0 and are_names(names, rows[0]) and are_rows(programs, names, rows[1..])
+}
+
+// Whether the names are the header's cells without their spaces, and no two columns share one.
+spec fn are_names(names: [Text], header: [Text]) -> Bool {
+  names.size == header.size
+    and has_no_repeats(names)
+    and every at, name in names { name == trimmed(header[at]) }
+}
+
+spec fn has_no_repeats(names: [Text]) -> Bool {
+  every at, name in names { name == "" or not names[..at].has(name) }
 }
 
 spec fn is_blank(row: [Text]) -> Bool {
@@ -158,7 +198,7 @@ spec fn are_rows(programs: [Program], names: [Text], rows: [List<Text>]) -> Bool
 
 // Whether the fields are just the row's cells that aren't blank, each under its column's name.
 spec fn are_cells(fields: Fields, names: [Text], row: [Text]) -> Bool {
-  names.size <= row.size
+  names.size == row.size
     and (every field, cell in fields {
       cell != "" and any at, name in names { name == field and trimmed(row[at]) == cell }
     })

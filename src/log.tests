@@ -36,7 +36,7 @@ test "a blank cell is a missing field" {
 
 test "a log may have no programs, but needs its header" {
   expect read(header).is_empty()
-  expect read("") fails InvalidLog { line: 1, problem: :missing_column("program") }
+  expect read(each("", " \n,,\n")) fails InvalidLog { line: 1, problem: :missing_column("program") }
   expect read(header.replace("true_peak", "peak")) fails InvalidLog {
     line: 1,
     problem: :missing_column("true_peak"),
@@ -59,7 +59,8 @@ test "each program needs an id of its own" {
   }
 }
 
-test "a short row or a repeated column is refused" {
+test "a short or long row, or a repeated column, is refused" {
+  expect read("{header}A,-23,-2,7,,\n") fails csv.ParseError { line: 2, kind: :wrong_cell_count }
   expect read("{header}A,-23,-2,7\n") fails csv.ParseError { line: 2, kind: :wrong_cell_count }
   expect read("genre ,{header}") fails csv.ParseError { kind: :duplicate_column, .. }
 }
