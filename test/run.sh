@@ -78,3 +78,13 @@ expect_exit 0 "$PROGRAM" one.csv huge.json --targets targets.json > out
 write_huge_waiver 'genre = 1 and '
 expect_exit 1 "$PROGRAM" one.csv huge.json --targets targets.json > out
 grep -q '`: genre is missing$' out
+
+# A note's cost mustn't grow with the square of the fields that it names.
+awk 'BEGIN {
+  printf "[{\"id\": \"H\", \"checks\": [\"integrated_loudness\"], \"conditions\": [\""
+  for (i = 0; i < 200000; i++) printf "f%d = 1 or ", i
+  print "f0 = 2\"]}]"
+}' > huge.json
+expect_exit 1 timeout 30 "$PROGRAM" one.csv huge.json --targets targets.json > out
+[ "$(tr ';' '\n' < out | grep -c ' is missing')" = 200000 ]
+grep -q '`: f0 is missing; f1 is missing; .*; f199999 is missing$' out
