@@ -197,16 +197,15 @@ fn has_part(parts: [Clause], wanted: Bool, fields: Fields) -> Bool? {
   if has_undecided { none } else { false }
 }
 
-fn Clause.add_gaps(self, fields: Fields, edit gaps: List<Gap>) {
+fn Clause.add_gaps(self, fields: Fields, edit gaps: Set<Gap>) {
   claim every gap: Gap {
     gaps.has(gap) == ((old gaps).has(gap) or @has_gap(gap, fields))
   }
 
-  claim if has_no_repeats(old gaps) { has_no_repeats(gaps) }
   claim if gaps.is_empty() { (old gaps).is_empty() and @is_decided(fields) }
 
   match self {
-    :test(test) => if test.gap(fields) is some(gap) { gaps.push_unique(gap) }
+    :test(test) => if test.gap(fields) is some(gap) { gaps.put(gap) }
     :all_of(parts) | :any_of(parts) | :none_of(parts) => for at, part in parts {
       invariant if gaps.is_empty() {
         (old gaps).is_empty() and every done in parts[..at] { done.is_decided(fields) }
@@ -231,9 +230,9 @@ pub fn Condition.answer(self, fields: Fields) -> Answer {
     return if is_met { :met } else { :unmet }
   }
 
-  var gaps = List<Gap>()
+  var gaps = Set<Gap>()
   @clause.add_gaps(fields, edit gaps)
-  :undecided(gaps)
+  :undecided(gaps.into_list())
 }
 
 // ## What a condition means
