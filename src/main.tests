@@ -75,6 +75,14 @@ test "a mistake in the waivers or the targets says where it is" with scenarios {
   })
 }
 
+test "an unknown name in a JSON file is named, and its line is given once" with scenarios {
+  with_example(() => {
+    write_file("waivers.json", example_waivers.replace(`"MUSIC-1",`, `"MUSIC-1", "expires": 2020,`))
+    expect run_command(arguments)
+      == refused(`waivers.json: line 3: "[0].expires": the name at column 22 isn't allowed here`)
+  })
+}
+
 test "a condition is refused if it has spaces that the log would drop" with scenarios {
   with_example(() => {
     write_file("log.csv", example_log.replace("music", "music "))
