@@ -43,8 +43,12 @@ fn load<T: Owned>(
 
 // People edit the JSON files by hand, so a mistake's place is given as a line.
 fn locate(mistake: json.Error, text: Str) -> Text {
-  offset = mistake.offset else return "{mistake}"
-  "line {scan.position(text, offset).line}: {mistake}"
+  message = mistake.public_message()
+  offset = mistake.offset else return message
+  place = "line {scan.position(text, offset).line}: "
+
+  // The message for an unknown name already has its line, after the path.
+  place + message.replace(place, "")
 }
 
 fn read_inputs(options: Options) -> Inputs {
