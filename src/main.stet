@@ -62,6 +62,14 @@ fn read_inputs(options: Options) -> Inputs {
   }
 
   claim if succeeds {
+    any checks.read_targets(text) returned house {
+      result.targets == house and any io.read_text(path, _) returned contents {
+        path.display() == options.targets.path().display() and contents == text
+      }
+    }
+  }
+
+  claim if succeeds {
     any io.read_text(path, _) returned text {
       path.display() == options.log.path().display() and log.lists(text, result.programs)
     }
@@ -75,6 +83,8 @@ fn read_inputs(options: Options) -> Inputs {
 }
 
 fn verdict_on(program: Program, inputs: Inputs) -> Verdict {
+  // It's the whole verdict that's printed, with none of its failures, citations or notes changed.
+  claim result == verdicts.judge(program, inputs.targets, inputs.waivers)
   claim result.program == program.id
   claim (result.status() is not :fix)
     == verdicts.is_cleared(program, inputs.targets, inputs.waivers)
@@ -146,6 +156,12 @@ fn check_log(options: Options) -> u8 {
 fn main() -> u8 {
   claim after cli.read<Options>(_, _, _, _, _) returned accepted {
     any check_log(given) returned exit_code { identical(given, accepted) and result == exit_code }
+  }
+
+  // No log is cleared unread. The only other way out is cli's, for --help or a wrong argument.
+  claim cli.read<Options> returned _ or any cli.report(given) returned exit_code {
+    result == exit_code
+      and any cli.read<Options>(_, _, _, _, _) failed refusal { identical(given, refusal) }
   }
 
   claim check_log.calls.size <= 1

@@ -171,16 +171,16 @@ pub proof fn gaps_earn_no_waiver(
   waivers: [Waiver],
   corrected: Fields,
 ) {
-  require every waiver in waivers {
-    every condition in waiver.conditions { condition.only_gaps_differ(program.fields, corrected) }
-  }
-
   claim if judge(program, targets, waivers) returns verdict {
     every failure in verdict.failures {
       if failure.outcome is :waived(ids) {
         every id in ids {
           any waiver in waivers {
-            waiver.id == id and entitles(waiver, failure.check, corrected)
+            waiver.id == id
+              and entitles(waiver, failure.check, program.fields)
+              and if only_gaps_differ(waiver, program.fields, corrected) {
+                entitles(waiver, failure.check, corrected)
+              }
           }
         }
       }
@@ -189,11 +189,19 @@ pub proof fn gaps_earn_no_waiver(
 
   prove every waiver in waivers {
     every condition in waiver.conditions {
-      if condition.is_known(true, program.fields) { condition.is_known(true, corrected) }
+      if condition.is_known(true, program.fields)
+          and condition.only_gaps_differ(program.fields, corrected) {
+        condition.is_known(true, corrected)
+      }
     }
   } by {
     conditions.gaps_decide_nothing(condition, true, program.fields, corrected)
   }
+}
+
+// Whether `other` has each cell of `fields` that this waiver can read.
+spec fn only_gaps_differ(waiver: Waiver, fields: Fields, other: Fields) -> Bool {
+  every condition in waiver.conditions { condition.only_gaps_differ(fields, other) }
 }
 
 // A citation leads to one waiver, and is made once, since `waivers.read` refuses a repeated id.
