@@ -59,6 +59,18 @@ test "a cell of the wrong kind decides nothing" {
     == :undecided([:unreadable("aired", "2026-02-30", :date)])
 }
 
+test "a cell that only resembles a number, a date or a flag decides nothing" {
+  number = each("1,995", "19 95", "1995a", "1995-06-30", "1_995", "0x10", "NaN", "-inf", "-", ".")
+  expect answer("x < 1990", [("x", number)]) == :undecided([:unreadable("x", number, :number)])
+  for date in ["1985", "1985-6-30", "30/06/1985", "0000-00-00", "1985-06-30T18:00:00"] {
+    expect answer("x < 1990-01-01", [("x", date)]) == :undecided([:unreadable("x", date, :date)])
+  }
+
+  for flag in ["0", "1", "yes", "f", "false?"] {
+    expect answer("not x", [("x", flag)]) == :undecided([:unreadable("x", flag, :flag)])
+  }
+}
+
 test "the other parts of a condition can settle it" {
   expect answer(`a = 1 or b = 1`, [("b", "1")]) == :met
   expect answer(`a = 1 and b = 1`, [("b", "2")]) == :unmet
