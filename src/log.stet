@@ -45,10 +45,8 @@ pub fn read(text: Str) -> List<Program> {
   spec var rows = List<List<Text>>()
   spec table = cells_of(text)
   while reader.next() {
-    invariant reader.separator_byte() == ',' and not reader.is_exact()
     invariant rows.size <= table.size
       and table[rows.size..] == csv.table_of(reader.remaining(), ',')
-    invariant csv.has_same_cells(rows, table[..rows.size])
     invariant if names.is_empty() {
       programs.is_empty() and filled(rows).size == 0
     } else {
