@@ -10,9 +10,20 @@
   waiver matches in full, the failure is waived, and there's no note.
 - **Which waiver is cited if several match?** All of them, in the order of the file.
 - **May a program be in the log twice?** We refuse the log, since we can't tell which row counts.
+- **Should one bad measurement stop the whole log?** A blank one, or the `-inf` of a silent program,
+  means that no program gets a verdict. We could mark just that program FIX.
+- **Are `n/a` and `-` missing fields, and is `News` the same as `news`?** We say no to both, so
+  `genre != "news"` waives all three. We could count some words as blank, and ignore case.
+- **Is a date a whole day?** We take it as midnight, UTC. So for a program that aired at 18:00 on
+  2027-06-30, `aired > 2027-06-30` is met, and `aired <= 2027-06-30` isn't.
+- **Should a number in quotes be refused?** We compare it as text, so `true_peak > "-1.0"` is met by
+  -2.0. We could refuse text after `<` and `>`.
+- **May a waiver's id have a comma?** We allow it, though the one id `A, B` is then cited just as the
+  two ids `A` and `B` are.
 
 ## Rules that must always hold
 1. A check passes exactly when the measurement is within its target's tolerance, bounds included.
+   A ceiling has no lower bound.
 2. A failure is waived only by a waiver that covers that check and whose every condition matches the
    program. The verdict cites that waiver.
 3. Missing information never earns a waiver. A condition that can't be decided leaves the failure

@@ -50,16 +50,18 @@ A condition compares a column of the log with a value. The value decides how the
 | True or false | `live`, `not live` | the cell is true or false, in either case |
 
 The comparisons are `=`, `!=`, `<`, `<=`, `>` and `>=`. Join them with `and`, `or`, `not` and
-parentheses. Put a column's name in backticks unless it's a plain word. If a condition depends on a
-field that's missing, or that can't be read as its kind of value, that waiver doesn't apply, and a
-note names the field.
+parentheses. Put a column's name in backticks unless it's a plain word. The spaces around a cell are
+dropped, so a condition such as `genre != 'news '` is refused. If a condition depends on a field
+that's missing, or that can't be read as its kind of value, that waiver doesn't apply, and a note
+names the field.
 
 ## What's proved
 These hold for every input, in any run that doesn't crash or run out of memory.
 
 **Reading**
-- If the log is accepted, each row that isn't blank becomes one program, in order, with that row's
-  id, measurements and cells. No two programs have the same id.
+- If the log is accepted, its first row that isn't blank is the header. Each later one becomes one
+  program, in order, with that row's id, measurements and cells. No two programs have the same id,
+  and no two columns the same name.
 - If the waivers are accepted, each has the id, the checks and all the conditions of its entry. No two
   have the same id. A condition keeps every comparison that was parsed, joined in the same way.
 
@@ -67,10 +69,12 @@ These hold for every input, in any run that doesn't crash or run out of memory.
 - A comparison is decided exactly when its cell is there and can be read as its kind of value. A
   condition is met, or not met, exactly when the decided comparisons settle its `and`, `or` and `not`.
 - A missing or unreadable field never earns a waiver. Each waiver that's cited would still apply
-  whatever those cells held.
+  whatever those cells held. Any cell can be read as text, so one such as `n/a` is only unreadable to
+  a waiver that doesn't compare it with text.
 
 **Verdicts**
 - A check passes exactly when its measurement is within its own target's tolerance, bounds included.
+  A ceiling has no lower bound.
 - Each failing check is in the verdict exactly once, and no passing check is.
 - A failure is waived exactly when some waiver covers the check and has all of its conditions met.
   It cites all such waivers and no others, each once, in the order of the file.
@@ -80,9 +84,10 @@ These hold for every input, in any run that doesn't crash or run out of memory.
   unreadable.
 - A program is marked FIX exactly when it has a failure that isn't waived.
 
-**The command,** once its arguments are accepted
+**The command,** unless its arguments are refused or ask for help
+- It judges the log by the waivers and the targets just as they were read from the files named.
 - If it exits with 0 or 1, it has printed one verdict for each program in the log, in order, then the
-  summary, and nothing else.
+  summary, and nothing else. Each is the verdict that's described above.
 - That code is 0 exactly when every failure of every program is waived.
 - It returns 2 exactly when a file was refused, and then has printed no verdict. It returns 3 exactly
   when it's told that a write failed.
@@ -99,7 +104,9 @@ The proofs stop at these:
 - **The exit code** when the arguments are wrong or a pipe is closed.
 
 The tests draw conditions of every kind on rows with blank and garbled cells, and compare their
-answers, and whole runs, with a separate model of the spec. They also damage the files, and run
-100,000 programs and conditions of 100,000 parts through the built command.
+answers, and whole runs, with a separate model of the spec. They also put stray spaces in conditions
+and blank rows in logs, damage the files, and run 100,000 programs and conditions of 100,000 parts or
+more through the built command.
 
-The log is held in memory, at about 1 KB for a row like the example's.
+The log is held in memory, at about 1 KB for a row like the example's. Each failure is tried against
+every waiver that covers it, so 100,000 failures and 1,000 such waivers take about 20 seconds.
