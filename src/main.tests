@@ -100,6 +100,39 @@ test "a condition is refused if it has spaces that the log would drop" with scen
   })
 }
 
+const measured_columns = "program,integrated_loudness,true_peak,loudness_range"
+
+fn entry(id: Str, covered: List<Text>, conditions: List<Text>) -> Text {
+  checks_part = "\"checks\":{json.encode(covered)}"
+  "\{\"id\":{json.quote(id)},{checks_part},\"conditions\":{json.encode(conditions)}}"
+}
+
+// Runs the command on a log of these lines, with these waivers.
+fn run_on(lines: [Str], entries: [Text]) -> CommandResult {
+  write_file("log.csv", lines.join("\n") + "\n")
+  write_file("waivers.json", "[{entries.join(",")}]")
+  run_command(arguments)
+}
+
+test "a number or a date in quotes can't be put in order" with scenarios {
+  advice = "text can't be used with <, <=, > or >=. Write a number or a date without quotes"
+  with_example(() => {
+    expect run_on(
+      [measured_columns, "quiet-peak,-25.0,-2.0,8.0"],
+      [entry("PEAK-1", ["integrated_loudness"], [`true_peak > "-1.0"`])],
+    ) == refused("waivers.json: waiver PEAK-1: condition `true_peak > \"-1.0\"`: {advice}")
+
+    june = "live or not ('2027-06-30' >= aired)"
+    expect run_on(
+      ["{measured_columns},live,aired", "match,-23.0,-2.0,8.0,true,2027-06-30"],
+      [
+        entry("OK-1", ["integrated_loudness"], ["live"]),
+        entry("JUNE-2", ["loudness_range"], [june]),
+      ],
+    ) == refused("waivers.json: waiver JUNE-2: condition `{june}`: {advice}")
+  })
+}
+
 test "a missing file or option exits with 2" with scenarios {
   with_example(() => {
     expect run_command("x {arguments.trim_prefix("log.csv ")}")
@@ -259,10 +292,7 @@ fn waivers_file(saved: [Saved]) -> Text {
     }
 
     if covered.is_empty() { continue }
-    texts = waiver.rules().map(rule => json.quote(rule.text())).join(",")
-    entries.push(
-      "\{\"id\":\"W{number}\",\"checks\":{json.encode(covered)},\"conditions\":[{texts}]}"
-    )
+    entries.push(entry("W{number}", covered, waiver.rules().map(rule => rule.text())))
   }
 
   "[{entries.join(",")}]"
