@@ -274,7 +274,11 @@ spec fn is_comparison_of(kind: Kind, filter: Filter) -> Bool {
   match filter {
     :compare(:field(_), comparison, :value(value))
       | :compare(:value(value), comparison, :field(_)) => kind_of(value) == kind
-        and (kind is :text or comparison is not :contains | :starts_with | :like)
+        and match comparison {
+          :equal => true
+          :less | :at_most | :greater | :at_least => kind is not :text
+          :contains | :starts_with | :like => kind is :text
+        }
     else => false
   }
 }

@@ -1,4 +1,5 @@
 import csv
+import ./checks
 import ./formulas { Cells, Column, Formula }
 
 fn answer(condition: Str, cells: [(Str, Str)]) -> Answer {
@@ -124,6 +125,25 @@ test "whatever is compared, an undecided condition has a field to name" {
     expect answer(condition, [("x", other.cell)]) is :met
       | :unmet
       | :undecided([:unreadable("x", _, _)])
+  }
+}
+
+test "numbers are put in order by their size, or else refused for their quotes" (
+  logged: i16,
+  written: i16,
+) {
+  operator = each(formulas.Operator.all)
+  quote = each("", "'", `"`)
+  (cell, literal) = ("{checks.Level.units(logged)}", "{quote}{checks.Level.units(written)}{quote}")
+  (condition, order) = each(
+    ("x {operator.symbol} {literal}", Int(logged) - written),
+    ("{literal} {operator.symbol} x", Int(written) - logged),
+  )
+
+  if refusal(condition) == "accepted" {
+    expect answer(condition, [("x", cell)]) == if operator.accepts(order) { :met } else { :unmet }
+  } else {
+    expect quote != "" and operator is not :equal | :unequal
   }
 }
 

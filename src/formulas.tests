@@ -123,7 +123,12 @@ fn truth_of(is_so: Bool) -> Truth {
 fn Operator.holds(self, column: Column, left: Int?, right: Int?) -> Truth {
   (some(a), some(b)) = (left, right) else return :unknown
   order = if column is :live { min(a, 1) - min(b, 1) } else { a - b }
-  truth_of(if order < 0 { @if_less } else if order == 0 { @if_equal } else { @if_greater })
+  truth_of(@accepts(order))
+}
+
+// `order` is the left side less the right.
+pub fn Operator.accepts(self, order: Int) -> Bool {
+  if order < 0 { @if_less } else if order == 0 { @if_equal } else { @if_greater }
 }
 
 pub fn Formula.truth(self, cells: Cells) -> Truth {
