@@ -16,8 +16,6 @@
   `genre != "news"` waives all three. We could count some words as blank, and ignore case.
 - **Is a date a whole day?** We take it as midnight, UTC. So for a program that aired at 18:00 on
   2027-06-30, `aired > 2027-06-30` is met, and `aired <= 2027-06-30` isn't.
-- **Should a number in quotes be refused?** We compare it as text, so `true_peak > "-1.0"` is met by
-  -2.0. We could refuse text after `<` and `>`.
 - **May a waiver's id have a comma?** We allow it, though the one id `A, B` is then cited just as the
   two ids `A` and `B` are.
 

@@ -45,11 +45,12 @@ A condition compares a column of the log with a value. The value decides how the
 |-|-|-|
 | Text | `genre = "music"`, `genre in ('sport', 'news')` | exact, including case |
 | Part of a text | `source starts_with 'archive'`, `title contains 'gala'`, `reel like 'A_-%'` | ignores the case of A to Z |
-| A number | `year < 1990`, `true_peak <= -0.5` | without quotes, or it's compared as text |
+| A number | `year < 1990`, `true_peak <= -0.5` | without quotes |
 | A date or a time | `aired <= 2027-06-30`, `aired > 2027-06-30T18:00:00Z` | a date is midnight, UTC |
 | True or false | `live`, `not live` | the cell is true or false, in either case |
 
-The comparisons are `=`, `!=`, `<`, `<=`, `>` and `>=`. Join them with `and`, `or`, `not` and
+The comparisons are `=`, `!=`, `<`, `<=`, `>` and `>=`. The last four don't take text, so a waivers
+file that has `true_peak > "-1.0"` is refused. Join comparisons with `and`, `or`, `not` and
 parentheses. Put a column's name in backticks unless it's a plain word. The spaces around a cell are
 dropped, so a condition such as `genre != 'news '` is refused. If a condition depends on a field
 that's missing, or that can't be read as its kind of value, that waiver doesn't apply, and a note
@@ -64,6 +65,7 @@ These hold for every input, in any run that doesn't crash or run out of memory.
   and no two columns the same name.
 - If the waivers are accepted, each has the id, the checks and all the conditions of its entry. No two
   have the same id. A condition keeps every comparison that was parsed, joined in the same way.
+  None of them puts text in order.
 
 **Conditions**
 - A comparison is decided exactly when its cell is there and can be read as its kind of value. A

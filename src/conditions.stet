@@ -65,6 +65,14 @@ fn bind(filter: Filter) -> Clause {
 fn bind_comparison(left: Operand, comparison: filters.Comparison, right: Operand) -> Test {
   claim if succeeds { result.says(left, comparison, right) }
 
+  // As text, "-2.0" comes after "-1.0".
+  if comparison is :less | :at_most | :greater | :at_least
+      and (left is :value(:text(_)) or right is :value(:text(_))) {
+    fail InvalidCondition {
+      reason: "text can't be used with <, <=, > or >=. Write a number or a date without quotes",
+    }
+  }
+
   (name, written) = match (left, right) {
     (:field(name), :value(value)) | (:value(value), :field(name)) => (name, value)
     else => fail InvalidCondition { reason: "compare a field with a value, and put text in quotes" }

@@ -95,6 +95,14 @@ test "a condition that no program could decide is refused" {
   expect refusal(each("`` = 1", "` ` in (1)")) == "a field's name can't be blank"
 }
 
+test "text is refused on either side of <, <=, > and >=, wherever that is in a condition" {
+  (left, right) = each(("x", "'a'"), ("' 7'", "x"), ("x", "''"), (`"x"`, "7"), ("'a'", "'b'"))
+  comparison = "{left} {each("<", "<=", ">", ">=")} {right}"
+  for frame in ["IT", "not IT", "true or IT", "false and (a or not (IT))"] {
+    expect refusal(frame.replace("IT", comparison)).ends_with("a number or a date without quotes")
+  }
+}
+
 test "a deep condition is either refused or decided" {
   depth = each(0..=101)
   condition = "a = 2 or a = 1 and (".repeat(depth) + "a not in (3, 4)" + ")".repeat(depth)
@@ -168,8 +176,6 @@ table Echo | source: Str             | before: Str | after: Str {
   equal    | "NAME = TEXT"           | ""          | ""
   reversed | "TEXT = NAME"           | ""          | ""
   among    | "NAME in (TEXT)"        | ""          | ""
-  at_most  | "NAME <= TEXT"          | ""          | ""
-  at_least | "NAME >= TEXT"          | ""          | ""
   pattern  | "NAME like TEXT"        | ""          | ""
   prefix   | "NAME starts_with TEXT" | ""          | "z"
   inside   | "NAME contains TEXT"    | "z"         | "z"

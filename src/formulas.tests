@@ -29,7 +29,7 @@ pub type Rank = Int where 0 <= it <= 2
 pub type Cell = value(Rank) | blank | garbled
 pub data Cells { by_column: [Cell; 4] }
 
-// Only `title` can read this, and there it sorts after every rank.
+// Only `title` can read this, and there it has a rank of its own.
 const garble = "n/a"
 
 pub table Operator | symbol: Str | if_less: Bool | if_equal: Bool | if_greater: Bool {
@@ -69,11 +69,19 @@ fn spelling(spellings: Str, rank: Rank) -> Text {
 
 fn Column.literal(self, rank: Rank) -> Text { spelling(literals(self), rank) }
 
+// Text can't be put in order, so a title is compared by = or != in place of such an operator.
+table Operator.on(self, column: Column) -> Operator {
+  :at_most or :at_least | :title => :equal
+  :less or :greater     | :title => :unequal
+  _                     | _      => self
+}
+
 pub fn Formula.source(self) -> Text {
   match self {
-    :compare(column, operator, rank) => "{column.name} {operator.symbol} {column.literal(rank)}"
+    :compare(column, operator, rank) =>
+      "{column.name} {operator.on(column).symbol} {column.literal(rank)}"
     :compare_reversed(rank, operator, column) =>
-      "{column.literal(rank)} {operator.symbol} {column.name}"
+      "{column.literal(rank)} {operator.on(column).symbol} {column.name}"
     :among(column, a, b) => "{column.name} in ({column.literal(a)}, {column.literal(b)})"
     :not_among(column, a, b) => "{column.name} not in ({column.literal(a)}, {column.literal(b)})"
     :is_garbled(column) => "{column.name} = '{garble}'"
@@ -123,7 +131,7 @@ fn truth_of(is_so: Bool) -> Truth {
 fn Operator.holds(self, column: Column, left: Int?, right: Int?) -> Truth {
   (some(a), some(b)) = (left, right) else return :unknown
   order = if column is :live { min(a, 1) - min(b, 1) } else { a - b }
-  truth_of(@accepts(order))
+  truth_of(@on(column).accepts(order))
 }
 
 // `order` is the left side less the right.
