@@ -108,7 +108,7 @@ fn entry(id: Str, covered: List<Text>, conditions: List<Text>) -> Text {
 }
 
 // Runs the command on a log of these lines, with these waivers.
-fn run_on(lines: [Str], entries: [Text]) -> CommandResult {
+fn run_on(lines: [Text], entries: [Text]) -> CommandResult {
   write_file("log.csv", lines.join("\n") + "\n")
   write_file("waivers.json", "[{entries.join(",")}]")
   run_command(arguments)
@@ -130,6 +130,84 @@ test "a number or a date in quotes can't be put in order" with scenarios {
         entry("JUNE-2", ["loudness_range"], [june]),
       ],
     ) == refused("waivers.json: waiver JUNE-2: condition `{june}`: {advice}")
+  })
+}
+
+const too_quiet = "integrated_loudness -25.0 LUFS (target -23.0 +/- 0.5)"
+
+test "a date means the whole day that's written in the cell" with scenarios {
+  lines = [
+    "{measured_columns},aired",
+    "day-only,-25.0,-2.0,8.0,2027-06-30",
+    "evening,-25.0,-2.0,8.0,2027-06-30T18:00:00Z",
+    "late-west,-25.0,-2.0,8.0,2027-06-30T23:30:00-05:00",
+    "early-east,-25.0,-2.0,8.0,2027-07-01T00:30:00+02:00",
+    "eve,-25.0,-2.0,8.0,2027-06-29T23:59:59Z",
+  ]
+
+  entries = [
+    entry("UNTIL", ["integrated_loudness"], ["aired <= 2027-06-30"]),
+    entry("AFTER", ["integrated_loudness"], ["aired > 2027-06-30"]),
+    entry("ON", ["integrated_loudness"], ["aired = 2027-06-30"]),
+    entry("BEFORE", ["integrated_loudness"], ["2027-06-30 > aired"]),
+    entry("LISTED", ["integrated_loudness"], ["aired in (2027-06-29, 2027-07-01)"]),
+  ]
+
+  stdout = """
+    day-only: WAIVED
+      {too_quiet}: waived by UNTIL, ON
+    evening: WAIVED
+      {too_quiet}: waived by UNTIL, ON
+    late-west: WAIVED
+      {too_quiet}: waived by UNTIL, ON
+    early-east: WAIVED
+      {too_quiet}: waived by AFTER, LISTED
+    eve: WAIVED
+      {too_quiet}: waived by UNTIL, BEFORE, LISTED
+    5 programs: 0 passed, 5 waived, 0 to fix
+
+    """
+
+  with_example(() => {
+    expect run_on(lines, entries) == CommandResult { exit_code: 0, stdout }
+  })
+}
+
+test "a time in a condition needs a time in the cell" with scenarios {
+  lines = [
+    "{measured_columns},aired",
+    "no-hour,-25.0,-2.0,8.0,2027-06-30",
+    "east,-25.0,-2.0,8.0,2027-06-30T19:00:00+02:00",
+    "on-the-hour,-25.0,-2.0,8.0,2027-06-30T18:00:00Z",
+    "bad-hour,-25.0,-2.0,25.0,2027-06-30T27:00:00Z",
+  ]
+
+  entries = [
+    entry("DAYTIME", ["integrated_loudness"], ["aired < 2027-06-30T18:00:00Z"]),
+    entry("JUNE", ["loudness_range"], ["aired <= 2027-06-30"]),
+  ]
+
+  daytime = "waiver DAYTIME can't decide `aired < 2027-06-30T18:00:00Z`"
+  june = "waiver JUNE can't decide `aired <= 2027-06-30`"
+  stdout = """
+    no-hour: FIX
+      {too_quiet}: to fix
+        note: {daytime}: aired is "2027-06-30", which isn't a time
+    east: WAIVED
+      {too_quiet}: waived by DAYTIME
+    on-the-hour: FIX
+      {too_quiet}: to fix
+    bad-hour: FIX
+      {too_quiet}: to fix
+        note: {daytime}: aired is "2027-06-30T27:00:00Z", which isn't a time
+      loudness_range 25.0 LU (target 10.0 +/- 8.0): to fix
+        note: {june}: aired is "2027-06-30T27:00:00Z", which isn't a date or a time
+    4 programs: 0 passed, 1 waived, 3 to fix
+
+    """
+
+  with_example(() => {
+    expect run_on(lines, entries) == CommandResult { exit_code: 1, stdout }
   })
 }
 
