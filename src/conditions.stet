@@ -291,6 +291,13 @@ spec fn is_comparison_of(kind: Kind, filter: Filter) -> Bool {
   }
 }
 
+spec fn Test.value(self) -> Value? {
+  match @filter {
+    :compare(:value(value), _, _) | :compare(_, _, :value(value)) => value
+    else => none
+  }
+}
+
 spec fn Test.can_read(self, fields: Fields) -> Bool {
   fields.get(@field) is some(cell) and @kind.read(cell) is not none
 }
@@ -356,15 +363,48 @@ spec fn has_no_repeats(gaps: [Gap]) -> Bool {
   every gap in gaps { gaps.count_of(gap) == 1 }
 }
 
+// Whether the cell is a date, alone or with a valid time and zone.
+spec fn is_dated(cell: [u8]) -> Bool {
+  time.parsed_date(cell) is not none or time.parsed_timestamp(cell) is not none
+}
+
+// Whether the test has a date, and the same day is written in its cell of each row.
+spec fn Test.sees_same_day(self, fields: Fields, other: Fields) -> Bool {
+  (some(cell), some(other_cell)) = (fields.get(@field), other.get(@field)) else return false
+  @value() is some(:date(_))
+    and is_dated(cell)
+    and is_dated(other_cell)
+    and cell.bytes.first_items(10) == other_cell.bytes.first_items(10)
+}
+
+// The harm to avoid: two programs of one day are treated differently because of an hour or a zone.
+pub proof fn a_date_means_the_whole_day(test: Test, fields: Fields, other: Fields) {
+  claim if test.sees_same_day(fields, other) {
+    test.can_read(fields) and test.meaning(fields) == test.meaning(other)
+  }
+}
+
+// The harm to avoid: a program is waived for an hour that nobody logged.
+pub proof fn no_hour_is_guessed(test: Test, fields: Fields) {
+  claim if test.value() is some(:time(_))
+      and fields.get(test.field) is some(cell)
+      and time.parsed_date(cell) is not none {
+    not test.can_read(fields) and test.meaning(fields) is none
+  }
+}
+
 // Whether `other` has each cell of `fields` that the condition can read. It may have anything in
-// place of one that's missing or unreadable.
+// place of one that's missing or unreadable, and any time of day in one that's compared with a
+// date.
 pub spec fn Condition.only_gaps_differ(self, fields: Fields, other: Fields) -> Bool {
   @clause.only_gaps_differ(fields, other)
 }
 
 spec fn Clause.only_gaps_differ(self, fields: Fields, other: Fields) -> Bool {
   match self {
-    :test(test) => not test.can_read(fields) or other.get(test.field) == fields.get(test.field)
+    :test(test) => not test.can_read(fields)
+      or other.get(test.field) == fields.get(test.field)
+      or test.sees_same_day(fields, other)
     :all_of(parts) | :any_of(parts) | :none_of(parts) => every part in parts {
       part.only_gaps_differ(fields, other)
     }
@@ -385,6 +425,7 @@ proof fn clause_stays_known(clause: Clause, truth: Bool, fields: Fields, other: 
     clause.is_known(truth, other)
   }
 
+  if clause is :test(test) { a_date_means_the_whole_day(test, fields, other) }
   if clause is :all_of(parts) | :any_of(parts) | :none_of(parts) {
     wanted = if clause is :none_of(_) { not truth } else { truth }
     prove every part in parts {

@@ -155,6 +155,57 @@ test "numbers are put in order by their size, or else refused for their quotes" 
   }
 }
 
+// ## Dates and times
+
+// In order. A zone can move the first and the last out of the years 0 to 9999.
+const days: List<Text> = ["0000-01-01", "2027-06-29", "2027-06-30", "2027-07-01", "9999-12-31"]
+
+type Minute = Int where 0 <= it < 1440
+
+data TimeAndZone { minute: Minute, minutes_east: time.Offset }
+
+fn hours_and_minutes(minutes: Int) -> Text {
+  "{(minutes / 60).zero_pad(2)}:{(minutes % 60).zero_pad(2)}"
+}
+
+fn TimeAndZone.suffix(self) -> Text {
+  sign = if @minutes_east < 0 { "-" } else { "+" }
+  "T{hours_and_minutes(@minute)}:00{sign}{hours_and_minutes(@minutes_east.abs())}"
+}
+
+// Expects each comparison of the two, either way round, to find the cell later by `order`.
+fn expect_order(cell: Str, literal: Str, order: Int) {
+  for operator in formulas.Operator.all {
+    expect answer("x {operator.symbol} {literal}", [("x", cell)])
+      == if operator.accepts(order) { :met } else { :unmet }
+    expect answer("{literal} {operator.symbol} x", [("x", cell)])
+      == if operator.accepts(-order) { :met } else { :unmet }
+  }
+}
+
+test "a date is compared with the cell's day, whatever time and zone follow" (at: TimeAndZone?) {
+  for logged, day in days {
+    cell = day + (at.map(known => known.suffix()) else "")
+    for written, literal in days { expect_order(cell, literal, logged - written) }
+  }
+}
+
+test "two times are compared as instants" (logged: TimeAndZone, written: TimeAndZone) {
+  order = (logged.minute - logged.minutes_east) - (written.minute - written.minutes_east)
+  for day in 1..=3 {
+    expect_order(days[day] + logged.suffix(), days[2] + written.suffix(), (day - 2) * 1440 + order)
+  }
+}
+
+test "a cell with only a date decides no comparison with a time" (written: TimeAndZone) {
+  for day in days {
+    for operator in formulas.Operator.all {
+      expect answer("x {operator.symbol} {days[2]}{written.suffix()}", [("x", day)])
+        is :undecided([:unreadable("x", _, _)])
+    }
+  }
+}
+
 // ## Conditions that are copied from a log
 
 type Piece = letter | digit | space | tab | no_break_space
