@@ -14,8 +14,6 @@
   means that no program gets a verdict. We could mark just that program FIX.
 - **Are `n/a` and `-` missing fields, and is `News` the same as `news`?** We say no to both, so
   `genre != "news"` waives all three. We could count some words as blank, and ignore case.
-- **Is a date a whole day?** We take it as midnight, UTC. So for a program that aired at 18:00 on
-  2027-06-30, `aired > 2027-06-30` is met, and `aired <= 2027-06-30` isn't.
 - **May a waiver's id have a comma?** We allow it, though the one id `A, B` is then cited just as the
   two ids `A` and `B` are.
 
@@ -24,12 +22,14 @@
    A ceiling has no lower bound.
 2. A failure is waived only by a waiver that covers that check and whose every condition matches the
    program. The verdict cites that waiver.
-3. Missing information never earns a waiver. A condition that can't be decided leaves the failure
-   unwaived, with a note that names the missing field. A note never blames a field that its
-   condition could read.
+3. Missing information, including a missing time of day, never earns a waiver. A condition that can't
+   be decided leaves the failure unwaived, with a note that names the missing field. A note never
+   blames a field that its comparison could read.
 4. Every failing check is in the verdict exactly once, and no passing check is.
 5. Every program in the log gets exactly one verdict, or else the run is refused and none does.
 6. A run on a log exits with 0 only if its whole report was written and nothing is left to fix.
+7. Programs logged with the same day get the same answer from any comparison with a date, whatever
+   their valid times and zones.
 
 ## Other rules
 - Verdicts follow the log's order. A verdict's failures go integrated loudness, true peak, loudness
@@ -44,6 +44,10 @@
 - An undecided condition gets its note even if another condition of that waiver isn't met.
 - Notes follow the order of the waivers and their conditions. A note names every field of its
   condition that's missing or unreadable, even one in a part that's already settled.
+- A note says that a cell "isn't a time" if it was compared with a time, and "isn't a date or a time"
+  if with a date. A condition that can do neither with one cell says both.
+- A time that its zone moves out of the years 0 to 9999, such as 9999-12-31T23:00:00-05:00, can be
+  compared with a date, but not with a time.
 - A waiver is refused if its id is blank or repeated, or it has no checks or no conditions. The
   condition `true` matches every program.
 - A condition is refused if it compares two fields or two values (so `genre = music` is caught), uses

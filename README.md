@@ -31,7 +31,8 @@ All three are UTF-8, and example/ has one of each.
 
 - **The log** is CSV with a header. It needs the columns `program`, `integrated_loudness`,
   `true_peak` and `loudness_range`, with measurements such as -23.4. Add any others that your
-  conditions need. A blank cell is a missing field.
+  conditions need. A blank cell is a missing field. A time needs its seconds and a zone, as in
+  2027-07-01T00:30:00+02:00.
 - **The targets** give each of those three checks a `target` and a `tolerance`, which applies on both
   sides, bounds included. With `"is_ceiling": true`, any lower measurement passes too. The example's
   numbers are only a sample.
@@ -46,7 +47,8 @@ A condition compares a column of the log with a value. The value decides how the
 | Text | `genre = "music"`, `genre in ('sport', 'news')` | exact, including case |
 | Part of a text | `source starts_with 'archive'`, `title contains 'gala'`, `reel like 'A_-%'` | ignores the case of A to Z |
 | A number | `year < 1990`, `true_peak <= -0.5` | without quotes |
-| A date or a time | `aired <= 2027-06-30`, `aired > 2027-06-30T18:00:00Z` | a date is midnight, UTC |
+| A date | `aired <= 2027-06-30` | the whole day, as it's written in the cell, whatever time and zone follow |
+| A time | `aired > 2027-06-30T18:00:00Z` | an instant, so a cell with only a date decides nothing |
 | True or false | `live`, `not live` | the cell is true or false, in either case |
 
 The comparisons are `=`, `!=`, `<`, `<=`, `>` and `>=`. The last four don't take text, so a waivers
@@ -70,9 +72,12 @@ These hold for every input, in any run that doesn't crash or run out of memory.
 **Conditions**
 - A comparison is decided exactly when its cell is there and can be read as its kind of value. A
   condition is met, or not met, exactly when the decided comparisons settle its `and`, `or` and `not`.
+- A comparison with a date is decided, and in the same way, for all cells that have the same day
+  written in them, whatever valid time and zone follow.
+- A comparison with a time is never decided by a cell that has only a date.
 - A missing or unreadable field never earns a waiver. Each waiver that's cited would still apply
-  whatever those cells held. Any cell can be read as text, so one such as `n/a` is only unreadable to
-  a waiver that doesn't compare it with text.
+  whatever those cells held, and whatever time of day was added to a date. That leaves out a cell that
+  the waiver also compares with text, since any cell can be read as text, even `n/a`.
 
 **Verdicts**
 - A check passes exactly when its measurement is within its own target's tolerance, bounds included.
@@ -99,8 +104,8 @@ The proofs stop at these:
 
 - **The syntax** of the arguments, the JSON files and a condition, and reading the targets.
 - **Which files are refused.** No proof says that a good file is accepted.
-- **One cell's value:** reading it as a measurement, a number, a date or true or false, and what a
-  single comparison of that with a value comes to.
+- **One cell's value:** reading it as a measurement, a number, a date, a time or true or false, and
+  what a single comparison of that with a value comes to.
 - **The wording** of a verdict and of the summary, including its counts. The proofs say which verdicts
   are printed, but not that the text shows all that's in one.
 - **The exit code** when the arguments are wrong or a pipe is closed.

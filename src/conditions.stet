@@ -8,10 +8,13 @@ import time
 import unicode
 import ./log { Fields }
 
+const date_size = "YYYY-MM-DD".size
+
 pub table Kind | description: Str {
   text         | "text"
   number       | "a number"
   date         | "a date or a time"
+  time         | "a time"
   flag         | "true or false"
 }
 
@@ -138,7 +141,8 @@ fn kind_of(value: Value) -> Kind? {
   match value {
     :text(_) => :text
     :decimal(_) => :number
-    :date(_) | :time(_) => :date
+    :date(_) => :date
+    :time(_) => :time
     :bool(_) => :flag
     :null | :int(_) | :float(_) => none  // An int is made a decimal, and the parser has no floats.
   }
@@ -151,17 +155,27 @@ fn Kind.read(self, cell: Str) -> Value? {
   match self {
     :text => :text(cell)
     :number => :decimal(try decimal.Unbounded.read(cell))
-    :date => if time.Date.parse(cell) is some(day) {
-      :date(day)
-    } else {
-      :time(try time.parse(cell))
-    }
+    :date => :date(try written_day(cell))
+    :time => :time(try time.parse(cell))
     :flag => match cell.lower_ascii() {
       "true" => :bool(true)
       "false" => :bool(false)
       else => none
     }
   }
+}
+
+// Returns the day that a date or a time begins with, which needn't be its day in UTC.
+fn written_day(cell: Str) -> time.Date? {
+  day = try time.Date.parse(cell.bytes.first_items(date_size))
+  if cell.size > date_size {
+    // A time late on 9999-12-31 is valid, though its zone can make it too large to hold.
+    _ = time.Timestamp.parse(cell) catch e {
+      return if e is :too_large { day } else { none }
+    }
+  }
+
+  day
 }
 
 // A missing field has to be none and not null, or `genre != "news"` would be true of it.

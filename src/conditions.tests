@@ -37,7 +37,7 @@ test "a cell is read as the kind of value that it's compared with" {
   expect answer(`live`, [("live", "false")]) == :unmet
   expect answer(`aired <= 2026-12-31`, [("aired", "2026-12-31")]) == :met
   expect answer(`aired <= 2026-12-31`, [("aired", "9999-01-01")]) == :unmet
-  expect answer(`aired <= 2026-12-31`, [("aired", "2026-12-31T00:00:01Z")]) == :unmet
+  expect answer(`aired <= 2026-12-31`, [("aired", "2026-12-31T00:00:01Z")]) == :met
 }
 
 test "one field may be read as two kinds" {
@@ -201,9 +201,29 @@ test "a cell with only a date decides no comparison with a time" (written: TimeA
   for day in days {
     for operator in formulas.Operator.all {
       expect answer("x {operator.symbol} {days[2]}{written.suffix()}", [("x", day)])
-        is :undecided([:unreadable("x", _, _)])
+        == :undecided([:unreadable("x", day, :time)])
     }
   }
+}
+
+test "a time has its written day in every spelling, and even in a leap second" {
+  rest = each("t18:00:00z", " 23:00:00-0500", "T00:00:00.5+14", "T23:59:60Z", "T18:59:60-05:00")
+  expect answer("x = 2027-06-30", [("x", "2027-06-30{rest}")]) == :met
+}
+
+test "a time that isn't valid, or has no zone, is neither a day nor a time" {
+  rest = each("T", "T18:00:00", "T24:00:00Z", "T18:00:60Z", "T18:00:00+24:00", " evening", "0", "é")
+  cell = "2027-06-30{rest}"
+  expect answer("x = 2027-06-30", [("x", cell)]) == :undecided([:unreadable("x", cell, :date)])
+  expect answer("x != 2027-06-30T09:00:00Z", [("x", cell)])
+    == :undecided([:unreadable("x", cell, :time)])
+}
+
+test "a cell with only a date can still settle a condition by its day" {
+  condition = "x < 2027-06-30 or x < 2027-06-30T18:00:00Z"
+  expect answer(condition, [("x", "2027-06-29")]) == :met
+  expect answer(condition, [("x", "2027-06-30")])
+    == :undecided([:unreadable("x", "2027-06-30", :time)])
 }
 
 // ## Conditions that are copied from a log
@@ -260,21 +280,21 @@ fn answer_formula(formula: Formula, cells: Cells) -> Answer {
   parse(formula.source()).answer(fields)
 }
 
-table Column.kind(self) -> Kind {
-  :title   => :text
-  :minutes => :number
-  :aired   => :date
-  :live    => :flag
+fn gap_of(lack: formulas.Lack) -> Gap {
+  match lack {
+    :missing(column) => :missing(column.name)
+    :unreadable(column, cell, expected) => {
+      kind = Kind.all.first_where(kind => kind.description == expected) else panic("no such kind")
+      :unreadable(column.name, cell, kind)
+    }
+  }
 }
 
 fn model_answer(formula: Formula, cells: Cells) -> Answer {
   match formula.truth(cells) {
     :yes => :met
     :no => :unmet
-    :unknown => :undecided(formula.lacking(cells).map(column => match cells.text(column) {
-      "" => Gap.missing(column.name)
-      else => Gap.unreadable(column.name, cells.text(column), column.kind())
-    }))
+    :unknown => :undecided(formula.lacking(cells).map(gap_of))
   }
 }
 

@@ -1,12 +1,15 @@
 // Conditions and cells for tests to draw, and a model of what they mean. It calls none of the
 // program's code, and parses nothing: a value is just its rank among those of its column.
 
-// Each column has a kind of its own.
-pub table Column | expected: Str {
-  title          | "text"
-  minutes        | "a number"
-  aired          | "a date or a time"
-  live           | "true or false"
+pub type Column = title | minutes | aired | live
+
+// What a cell has to be, to be compared with the value of this rank.
+table expected(column: Column, rank: Rank) -> Str {
+  :title   | _ => "text"
+  :minutes | _ => "a number"
+  :aired   | 1 => "a time"
+  :aired   | _ => "a date or a time"
+  :live    | _ => "true or false"
 }
 
 // Three values in rising order, as a condition spells them.
@@ -17,12 +20,21 @@ table literals(column: Column) -> Str {
   :live    => "false true true"
 }
 
-// The same values as a log might spell them.
+// The same values as a log might spell them. But see `aired_rank`.
 table logged(column: Column) -> Str {
   :title   => "Gala gala galaxy"
   :minutes => "-0.50 9.0 010"
   :aired   => "2026-12-31 2027-01-01T00:00:00+01:00 2026-12-31T23:00:00-01:00"
   :live    => "False TRUE true"
+}
+
+// Where each logged `aired` stands among the values, when it's compared with the one of rank
+// `against`. A date sees the day that's written, and the time sees the instant, if there is one.
+table aired_rank(cell: Rank, against: Rank) -> Int? {
+  0 | 1 => none
+  _ | 1 => cell
+  1 | _ => 2
+  _ | _ => 0
 }
 
 pub type Rank = Int where 0 <= it <= 2
@@ -103,18 +115,23 @@ pub fn Cells.text(self, column: Column) -> Text {
   }
 }
 
-// Returns these cells with each that's blank or unreadable taken from `filler`.
+// Returns these cells with each that's blank or unreadable taken from `filler`. A date is given a
+// time, if `filler` has one on that day.
 pub fn Cells.filled_from(self, filler: Cells) -> Cells {
   var by_column = @by_column
   for column in Column.all {
-    if @rank(column) is none { by_column[Int(column)] = filler.by_column[Int(column)] }
+    gains_time = column is :aired and filler.text(column).starts_with("{@text(column)}T")
+    if @rank(column, 0) is none or gains_time {
+      by_column[Int(column)] = filler.by_column[Int(column)]
+    }
   }
 
   Cells { by_column }
 }
 
-fn Cells.rank(self, column: Column) -> Int? {
+fn Cells.rank(self, column: Column, against: Rank) -> Int? {
   match @by_column[Int(column)] {
+    :value(rank) if column is :aired => aired_rank(rank, against)
     :value(rank) => rank
     :garbled if column is :title => 3
     :garbled | :blank => none
@@ -141,8 +158,9 @@ pub fn Operator.accepts(self, order: Int) -> Bool {
 
 pub fn Formula.truth(self, cells: Cells) -> Truth {
   match self {
-    :compare(column, operator, rank) => operator.holds(column, cells.rank(column), rank)
-    :compare_reversed(rank, operator, column) => operator.holds(column, rank, cells.rank(column))
+    :compare(column, operator, rank) => operator.holds(column, cells.rank(column, rank), rank)
+    :compare_reversed(rank, operator, column) =>
+      operator.holds(column, rank, cells.rank(column, rank))
     :among(column, a, b) =>
       Formula.either(:compare(column, :equal, a), :compare(column, :equal, b)).truth(cells)
     :not_among(column, a, b) => Formula.negation(:among(column, a, b)).truth(cells)
@@ -158,14 +176,18 @@ pub fn Formula.truth(self, cells: Cells) -> Truth {
   }
 }
 
-// The columns that it can't use, each once, in the order that it names them.
-pub fn Formula.lacking(self, cells: Cells) -> List<Column> {
-  column: Column = match self {
-    :compare(named, _, _) | :compare_reversed(_, _, named) | :is_garbled(named) => named
-    :among(named, _, _) | :not_among(named, _, _) => named
-    :title_test(_) => :title
-    :is_live => :live
+pub type Lack = missing(Column) | unreadable(Column, cell: Text, expected: Text)
+
+// What it can't use, each once, in the order that it names them.
+pub fn Formula.lacking(self, cells: Cells) -> List<Lack> {
+  (column, rank): (Column, Rank) = match self {
+    :compare(named, _, against) | :compare_reversed(against, _, named) => (named, against)
+    :is_garbled(named) => (named, 0)
+    :title_test(_) => (:title, 0)
+    :is_live => (:live, 1)
     :constant(_) => return []
+    :among(named, a, b) | :not_among(named, a, b) =>
+      return Formula.either(:compare(named, :equal, a), :compare(named, :equal, b)).lacking(cells)
     :negation(inner) => return inner.lacking(cells)
     :both(a, b) | :either(a, b) => {
       first = a.lacking(cells)
@@ -173,5 +195,7 @@ pub fn Formula.lacking(self, cells: Cells) -> List<Column> {
     }
   }
 
-  if @truth(cells) is :unknown { [column] } else { [] }
+  if @truth(cells) is not :unknown { return [] }
+  cell = cells.text(column)
+  if cell == "" { [:missing(column)] } else { [:unreadable(column, cell, expected(column, rank))] }
 }

@@ -267,15 +267,16 @@ fn Rule.test(self, row: Row) -> (Bool?, Text) {
     :drawn(formula) => match formula.truth(row.cells) {
       :yes => (true, "")
       :no => (false, "")
-      :unknown => (none, formula.lacking(row.cells).map(column => lack(row, column)).join("; "))
+      :unknown => (none, formula.lacking(row.cells).map(describe_lack).join("; "))
     }
   }
 }
 
-fn lack(row: Row, column: Column) -> Text {
-  cell = row.cells.text(column)
-  if cell == "" { return "{column.name} is missing" }
-  "{column.name} is \"{cell}\", which isn't {column.expected}"
+fn describe_lack(lack: formulas.Lack) -> Text {
+  match lack {
+    :missing(column) => "{column.name} is missing"
+    :unreadable(column, cell, expected) => "{column.name} is \"{cell}\", which isn't {expected}"
+  }
 }
 
 fn Preset.test(self, row: Row) -> (Bool?, Text) {
