@@ -211,6 +211,75 @@ test "a time in a condition needs a time in the cell" with scenarios {
   })
 }
 
+test "an unmeasured check is a failure to fix, and the rest are judged as usual" with scenarios {
+  lines: List<Text> = [
+    measured_columns,
+    "news,-23.0,-2.0,8.0",
+    "silent,-inf,-inf,0.0",
+    "meter-failed,,,",
+    "too-fine,-23.04,-0.5,8.0",
+    "loud,-20.0,-2.0,8.0",
+  ]
+
+  entries = [entry("ALL", check_names, ["true"]), entry("MUSIC", check_names, ["genre = 'music'"])]
+  stdout = """
+    news: PASS
+    silent: FIX
+      integrated_loudness is "-inf", which isn't a number in tenths: to fix
+      true_peak is "-inf", which isn't a number in tenths: to fix
+      loudness_range 0.0 LU (target 10.0 +/- 8.0): waived by ALL
+    meter-failed: FIX
+      integrated_loudness is missing: to fix
+      true_peak is missing: to fix
+      loudness_range is missing: to fix
+    too-fine: FIX
+      integrated_loudness is "-23.04", which isn't a number in tenths: to fix
+      true_peak -0.5 dBTP (ceiling -1.0 + 0.0): waived by ALL
+    loud: WAIVED
+      integrated_loudness -20.0 LUFS (target -23.0 +/- 0.5): waived by ALL
+    5 programs: 1 passed, 1 waived, 3 to fix
+
+    """
+
+  with_example(() => {
+    expect run_on(lines, entries) == CommandResult { exit_code: 1, stdout }
+  })
+}
+
+test "a condition reads an unmeasured cell as it would any other" with scenarios {
+  lines = [
+    "{measured_columns},genre",
+    "no-peak,-25.0, ,8.0,drama",
+    "low-peak,-25.0,-6.0,8.0,News",
+    "bulletin,-25.0,-6.0,8.0,news",
+  ]
+
+  entries = [entry("HEADROOM", ["integrated_loudness"], ["true_peak < -3.0", "genre != 'news'"])]
+  stdout = """
+    no-peak: FIX
+      {too_quiet}: to fix
+        note: waiver HEADROOM can't decide `true_peak < -3.0`: true_peak is missing
+      true_peak is missing: to fix
+    low-peak: WAIVED
+      {too_quiet}: waived by HEADROOM
+    bulletin: FIX
+      {too_quiet}: to fix
+    3 programs: 0 passed, 1 waived, 2 to fix
+
+    """
+
+  with_example(() => {
+    expect run_on(lines, entries) == CommandResult { exit_code: 1, stdout }
+  })
+}
+
+test "a log that lacks a measurement's column is refused" with scenarios {
+  with_example(() => {
+    expect run_on(["program,integrated_loudness,loudness_range", "news,-23.0,8.0"], [])
+      == refused("log.csv: line 1: there's no column named true_peak")
+  })
+}
+
 test "a missing file or option exits with 2" with scenarios {
   with_example(() => {
     expect run_command("x {arguments.trim_prefix("log.csv ")}")
