@@ -132,6 +132,9 @@ fn read_program(take fields: Fields, line: Size) -> Program {
     identical(result.fields, old fields) and agrees_with_fields(result)
   }
 
+  // A refusal costs every program its verdict, so no cell but the id can cause one.
+  claim succeeds == (old fields).has("program")
+
   id = fields.get(id_column) else fail InvalidLog { line, problem: :blank_id }
   measurements = Measurements {
     integrated_loudness: read_level(fields, :integrated_loudness, line),

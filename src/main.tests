@@ -296,7 +296,14 @@ type Year = old | recent | garbled | blank
 // How far a measurement is from its target in tenths. The tolerance is 2.
 type Offset = Int where -3 <= it <= 3
 
-data Row { offsets: [Offset; 3], genre: Genre, year: Year, cells: Cells }
+// What the meter may write in place of a measurement.
+table Fault | cell: Str {
+  blank     | ""
+  silent    | "-inf"
+  too_fine  | "-0.95"
+}
+
+data Row { offsets: [Offset; 3], faults: [Fault?; 3], genre: Genre, year: Year, cells: Cells }
 
 table Preset   | text: Str {
   music        | "genre = 'music'"
@@ -360,7 +367,12 @@ fn Preset.test(self, row: Row) -> (Bool?, Text) {
     :music | :not_sport => (row.genre is :music, "")
     :old if row.year is :blank | :garbled => (none, no_year)
     :old => (row.year is :old, "")
-    :hot => (row.offsets[1] > 0, "")
+    :hot => match row.faults[1] {
+      none => (row.offsets[1] > 0, "")
+      some(:blank) => (none, "true_peak is missing")
+      some(:silent) => (none, `true_peak is "-inf", which isn't a number`)
+      some(:too_fine) => (true, "")
+    }
     :music_or_old => match (row.genre, row.year) {
       (:music, _) | (_, :old) => (true, "")
       (:sport, :recent) => (false, "")
@@ -391,6 +403,15 @@ fn model(rows: [Row], saved: [Saved]) -> CommandResult {
   for number, row in rows {
     var lines = ""
     for check, offset in row.offsets {
+      if row.faults[check] is some(fault) {
+        lines += "  {check_names[check]} is " + match fault {
+          :blank => "missing: to fix\n"
+          else => "\"{fault.cell}\", which isn't a number in tenths: to fix\n"
+        }
+
+        continue
+      }
+
       if offset.abs() <= 2 { continue }
       target = target_tenths[check]
       lines += "  {check_names[check]} {tenths(target + offset)} {units[check]} "
@@ -418,7 +439,13 @@ fn log_file(rows: [Row]) -> Text {
   var text = "genre,program,{check_names.join(",")},title,minutes,aired,live,year\n"
   for number, row in rows {
     text += "{if row.genre is :blank { "" } else { row.genre.name }},P{number},"
-    for check, offset in row.offsets { text += "{tenths(target_tenths[check] + offset)}," }
+    for check, offset in row.offsets {
+      text += match row.faults[check] {
+        some(fault) => "{fault.cell},"
+        none => "{tenths(target_tenths[check] + offset)},"
+      }
+    }
+
     for column in Column.all { text += "{row.cells.text(column)}," }
     text += match row.year {
       :old => "1989\n"
@@ -454,8 +481,10 @@ const model_targets = `
   }
   `
 
-test "the report and the exit code match the model" (rows: List<Row>, saved: List<Saved>)
+test "the report and the exit code match the model" (drawn: List<Row>, saved: List<Saved>)
     with scenarios {
+  // Most drawn rows have a fault, and a log with one never exits with 0.
+  rows = each(drawn, drawn.map(row => row.measured()))
   scenarios.run(main, autostart: false, () => {
     write_file("log.csv", log_file(rows))
     write_file("waivers.json", waivers_file(saved))
@@ -464,13 +493,16 @@ test "the report and the exit code match the model" (rows: List<Row>, saved: Lis
   })
 }
 
+fn Row.measured(self) -> Row { Row { ..self, faults: [none; 3] } }
+
 fn Row.without(self, column: Column) -> Row {
   var row = self
   row.cells.by_column[Int(column)] = :blank
   row
 }
 
-test "leaving a field blank never earns a waiver" (row: Row, saved: List<Saved>) {
+test "leaving a field blank never earns a waiver" (drawn: Row, saved: List<Saved>) {
+  row = each(drawn, drawn.measured())
   blanked = each(
     Row { ..row, genre: :blank },
     Row { ..row, year: :blank },
