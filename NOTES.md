@@ -5,13 +5,11 @@
   file that every run has to name.
 - **Is true peak a band or a ceiling?** The spec gives every target a tolerance, which we apply on
   both sides. A peak limit is usually a ceiling, so a target may say `is_ceiling`.
-- **Does "in tenths" mean -23.4 or -234?** We read -23.4. A finer value is refused, and not rounded.
+- **Does "in tenths" mean -23.4 or -234?** We read -23.4. A finer value isn't rounded.
 - **Does an undecided condition block other waivers?** We say that it stops only its own. If another
   waiver matches in full, the failure is waived, and there's no note.
 - **Which waiver is cited if several match?** All of them, in the order of the file.
 - **May a program be in the log twice?** We refuse the log, since we can't tell which row counts.
-- **Should one bad measurement stop the whole log?** A blank one, or the `-inf` of a silent program,
-  means that no program gets a verdict. We could mark just that program FIX.
 - **Are `n/a` and `-` missing fields, and is `News` the same as `news`?** We say no to both, so
   `genre != "news"` waives all three. We could count some words as blank, and ignore case.
 - **May a waiver's id have a comma?** We allow it, though the one id `A, B` is then cited just as the
@@ -30,15 +28,19 @@
 6. A run on a log exits with 0 only if its whole report was written and nothing is left to fix.
 7. Programs logged with the same day get the same answer from any comparison with a date, whatever
    their valid times and zones.
+8. A check with no usable measurement is never passed or waived, and never changes another program's
+   verdict.
 
 ## Other rules
 - Verdicts follow the log's order. A verdict's failures go integrated loudness, true peak, loudness
   range.
 - Spaces around a cell, a column's name or a waiver's id are dropped. Rows with only blank cells, even
   above the header, and columns with no name are skipped. Names and ids are case-sensitive.
-- A log is refused if two columns have the same name, a row isn't as long as the header, a program's
-  id is blank, or a measurement is blank or isn't a number.
-- A column that the log doesn't have is a missing field, and not an error.
+- A log is refused if two columns have the same name, a row isn't as long as the header, or a
+  program's id is blank.
+- A condition reads a measurement's cell as it would any other. So -23.04 is a number there, though
+  it isn't a usable measurement.
+- A condition's column that the log doesn't have is a missing field, and not an error.
 - A missing field doesn't matter if the rest of its condition settles the answer, as a true side of
   an `or` does.
 - An undecided condition gets its note even if another condition of that waiver isn't met.

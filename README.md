@@ -26,6 +26,15 @@ It exits with 0 if there's nothing to fix, 1 if there is, 2 if an argument or a 
 (and then prints no verdict), and 3 if the report couldn't be written. If its reader leaves early, as
 `head` does, it exits with 141.
 
+A measurement that's blank, or isn't a number in tenths, fails that check alone. No waiver applies to
+it, and the program's other checks are judged as usual.
+
+```
+silent: FIX
+  integrated_loudness is missing: to fix
+  true_peak is "-inf", which isn't a number in tenths: to fix
+```
+
 ## The files
 All three are UTF-8, and example/ has one of each.
 
@@ -65,6 +74,7 @@ These hold for every input, in any run that doesn't crash or run out of memory.
 - If the log is accepted, its first row that isn't blank is the header. Each later one becomes one
   program, in order, with that row's id, measurements and cells. No two programs have the same id,
   and no two columns the same name.
+- A row's cells make a program exactly when they include an id, whatever its measurements are.
 - If the waivers are accepted, each has the id, the checks and all the conditions of its entry. No two
   have the same id. A condition keeps every comparison that was parsed, joined in the same way.
   None of them puts text in order.
@@ -80,13 +90,14 @@ These hold for every input, in any run that doesn't crash or run out of memory.
   the waiver also compares with text, since any cell can be read as text, even `n/a`.
 
 **Verdicts**
-- A check passes exactly when its measurement is within its own target's tolerance, bounds included.
-  A ceiling has no lower bound.
+- A check passes exactly when it has a measurement that's within its own target's tolerance, bounds
+  included. A ceiling has no lower bound.
 - Each failing check is in the verdict exactly once, and no passing check is.
-- A failure is waived exactly when some waiver covers the check and has all of its conditions met.
-  It cites all such waivers and no others, each once, in the order of the file.
-- A failure to fix has one note for each undecided condition in the waivers that cover it, in order,
-  and no other notes.
+- A check with no usable measurement is a failure to fix, with no notes, whatever the waivers say.
+- Any other failure is waived exactly when some waiver covers the check and has all of its conditions
+  met. It cites all such waivers and no others, each once, in the order of the file.
+- If it isn't waived, it has one note for each undecided condition in the waivers that cover it, in
+  order, and no other notes.
 - A note names at least one field. It names just those of its condition that really are missing or
   unreadable.
 - A program is marked FIX exactly when it has a failure that isn't waived.
@@ -103,7 +114,8 @@ These hold for every input, in any run that doesn't crash or run out of memory.
 The proofs stop at these:
 
 - **The syntax** of the arguments, the JSON files and a condition, and reading the targets.
-- **Which files are refused.** No proof says that a good file is accepted.
+- **Which files are refused.** No proof says that a good file is accepted, so it's only tested that a
+  log with an unmeasured program is.
 - **One cell's value:** reading it as a measurement, a number, a date, a time or true or false, and
   what a single comparison of that with a value comes to.
 - **The wording** of a verdict and of the summary, including its counts. The proofs say which verdicts

@@ -22,7 +22,14 @@ pub data Target {
 pub data Targets { integrated_loudness: Target, true_peak: Target, loudness_range: Target }
 pub Targets is Json
 
-pub data Measurements { integrated_loudness: Level, true_peak: Level, loudness_range: Level }
+// A meter writes -inf for a silent program, and leaves a blank when it fails.
+pub type Measurement = level(Level) | missing | unreadable(cell: Text)
+
+pub data Measurements {
+  integrated_loudness: Measurement,
+  true_peak: Measurement,
+  loudness_range: Measurement,
+}
 
 pub fn Targets.of(self, check: Check) -> Target {
   match check {
@@ -32,7 +39,7 @@ pub fn Targets.of(self, check: Check) -> Target {
   }
 }
 
-pub fn Measurements.of(self, check: Check) -> Level {
+pub fn Measurements.of(self, check: Check) -> Measurement {
   match check {
     :integrated_loudness => @integrated_loudness
     :true_peak => @true_peak

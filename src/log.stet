@@ -1,7 +1,7 @@
 // Reads the measurement log, which is CSV with a header and one row for each program.
 import csv
 import unicode
-import ./checks { Check, Level, Measurements }
+import ./checks { Check, Level, Measurement, Measurements }
 
 const id_column = "program"
 
@@ -12,11 +12,7 @@ pub data Program { id: Text, measurements: Measurements, fields: Fields }
 
 pub data InvalidLog { line: Size, problem: Problem }
 
-pub type Problem =
-  | missing_column(name: Text)
-  | blank_id
-  | repeated_id(id: Text, first_line: Size)
-  | bad_measurement(check: Check, cell: Text)
+pub type Problem = missing_column(name: Text) | blank_id | repeated_id(id: Text, first_line: Size)
 
 pub InvalidLog is Shown {
   fn text(self) -> Text {
@@ -24,8 +20,6 @@ pub InvalidLog is Shown {
       :missing_column(name) => "there's no column named {name}"
       :blank_id => "the {id_column} cell is blank"
       :repeated_id(id, first_line) => "program {id} is already on line {first_line}"
-      :bad_measurement(check, cell) =>
-        "{check.name} must be a number in tenths, such as -23.4, but is \"{cell}\""
     }
 
     "line {@line}: {reason}"
@@ -137,17 +131,17 @@ fn read_program(take fields: Fields, line: Size) -> Program {
 
   id = fields.get(id_column) else fail InvalidLog { line, problem: :blank_id }
   measurements = Measurements {
-    integrated_loudness: read_level(fields, :integrated_loudness, line),
-    true_peak: read_level(fields, :true_peak, line),
-    loudness_range: read_level(fields, :loudness_range, line),
+    integrated_loudness: read_measurement(fields, :integrated_loudness),
+    true_peak: read_measurement(fields, :true_peak),
+    loudness_range: read_measurement(fields, :loudness_range),
   }
 
   Program { id, measurements, fields }
 }
 
-fn read_level(fields: Fields, check: Check, line: Size) -> Level {
-  cell = fields.get(check.name) else ""
-  Level.read(cell) else fail InvalidLog { line, problem: :bad_measurement(check, cell) }
+fn read_measurement(fields: Fields, check: Check) -> Measurement {
+  cell = fields.get(check.name) else return :missing
+  if Level.read(cell) is some(level) { :level(level) } else { :unreadable(cell) }
 }
 
 // ## What it means to have read a log
@@ -208,8 +202,11 @@ spec fn are_cells(fields: Fields, names: [Text], row: [Text]) -> Bool {
 
 spec fn agrees_with_fields(program: Program) -> Bool {
   program.fields.get("program") == program.id and every check: Check {
-    program.fields.get(check.name) is some(cell)
-      and Level.read(cell) == program.measurements.of(check)
+    match program.measurements.of(check) {
+      :level(level) => program.fields.get(check.name) is some(cell) and Level.read(cell) == level
+      :missing => not program.fields.has(check.name)
+      :unreadable(cell) => program.fields.get(check.name) == cell and Level.read(cell) is none
+    }
   }
 }
 

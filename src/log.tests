@@ -5,9 +5,13 @@ test "columns are found by name, and programs keep their order" {
     read("loudness_range,true_peak,program,integrated_loudness\n7.5,-2,B,-23.1\n1,+0.2,A,-3\n")
 
   expect programs.map(program => program.id) == ["B", "A"]
-  expect programs[0].measurements
-    == Measurements { integrated_loudness: -23.1, true_peak: -2.0, loudness_range: 7.5 }
-  expect programs[1].measurements.true_peak == 0.2
+  expect programs[0].measurements == Measurements {
+    integrated_loudness: :level(-23.1),
+    true_peak: :level(-2.0),
+    loudness_range: :level(7.5),
+  }
+
+  expect programs[1].measurements.true_peak == :level(0.2)
 }
 
 test "a spreadsheet's byte-order mark, spaces, quotes and empty rows are understood" {
@@ -45,10 +49,8 @@ test "a log may have no programs, but needs its header" {
 
 test "a measurement is never guessed or rounded" {
   cell = each("", "n/a", "-1.05", "-inf", "-1 dBTP", "99999999999999999999")
-  expect read("{header}A,-23,{cell},7,news\n") fails InvalidLog {
-    line: 2,
-    problem: :bad_measurement(:true_peak, _),
-  }
+  expect read("{header}A,-23, {cell} ,7,news\n")[0].measurements.true_peak
+    == if cell == "" { :missing } else { :unreadable(cell) }
 }
 
 test "each program needs an id of its own" {

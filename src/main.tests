@@ -53,9 +53,8 @@ test "it exits with 0 once every failure is fixed or waived" with scenarios {
 
 test "a mistake on the log's last line means that no verdict is printed" with scenarios {
   with_example(() => {
-    write_file("log.csv", example_log.replace("-5.5", "?"))
-    expect run_command(arguments)
-      == refused(`log.csv: line 6: true_peak must be a number in tenths, such as -23.4, but is "?"`)
+    write_file("log.csv", example_log.replace("lost-episode", ""))
+    expect run_command(arguments) == refused("log.csv: line 6: the program cell is blank")
     write_file("log.csv", "{example_log}cup-final,-23,-2,9,,,,\n")
     expect run_command(arguments)
       == refused("log.csv: line 7: program cup-final is already on line 5")

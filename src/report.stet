@@ -32,8 +32,13 @@ fn describe_failure(failure: Failure) -> Text {
     :to_fix(_) => "to fix"
   }
 
-  measured = "{failure.check.name} {failure.measured} {failure.check.unit}"
-  "{measured} ({describe_target(failure.target)}): {outcome}"
+  measured = match failure.measured {
+    :level(level) => "{level} {failure.check.unit} ({describe_target(failure.target)})"
+    :missing => "is missing"
+    :unreadable(cell) => "is \"{cell}\", which isn't a number in tenths"
+  }
+
+  "{failure.check.name} {measured}: {outcome}"
 }
 
 fn describe_target(house: Target) -> Text {

@@ -1,6 +1,6 @@
 fn peak_failure(take outcome: verdicts.Outcome) -> Failure {
   target = Target { target: -1.0, tolerance: 0.2, is_ceiling: true }
-  Failure { check: :true_peak, measured: -0.5, target, outcome }
+  Failure { check: :true_peak, measured: :level(-0.5), target, outcome }
 }
 
 test "a program that passes takes one line" {
@@ -26,9 +26,14 @@ test "a note names each field that's missing or unreadable" {
 test "no text from a file can add a line or move the cursor" {
   forged = "X: PASS{each("\n", "\r", "\u{1b}[2K")}Y"
   note = Note { waiver: forged, condition: forged, gaps: [:unreadable(forged, forged, :date)] }
-  failures: List<Failure> = [peak_failure(:waived([forged])), peak_failure(:to_fix([note]))]
+  unmeasured = Failure { ..peak_failure(:to_fix([])), measured: :unreadable(forged) }
+  failures: List<Failure> = [
+    peak_failure(:waived([forged])),
+    peak_failure(:to_fix([note])),
+    unmeasured,
+  ]
   text = describe(Verdict { program: forged, failures })
-  expect text.lines().size == 4 and not text.contains("\r") and not text.contains("\u{1b}")
+  expect text.lines().size == 5 and not text.contains("\r") and not text.contains("\u{1b}")
 }
 
 test "the summary counts programs by their status" {

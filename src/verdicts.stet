@@ -1,5 +1,5 @@
 // Decides each program's verdict: which checks fail, and which of those failures are waived.
-import ./checks { Check, Level, Target, Targets, is_within }
+import ./checks { Check, Measurement, Target, Targets, is_within }
 import ./conditions { Gap }
 import ./log { Fields, Program }
 import ./waivers { Waiver, has_unique_ids }
@@ -9,7 +9,7 @@ pub data Note { waiver: Text, condition: Text, gaps: List<Gap> }
 
 pub type Outcome = waived(by: List<Text>) | to_fix(notes: List<Note>)
 
-pub data Failure { check: Check, measured: Level, target: Target, outcome: Outcome }
+pub data Failure { check: Check, measured: Measurement, target: Target, outcome: Outcome }
 
 pub data Verdict { program: Text, failures: List<Failure> }
 
@@ -27,7 +27,11 @@ pub fn judge(program: Program, targets: Targets, waivers: [Waiver]) -> Verdict {
   claim every failure in result.failures {
     failure.measured == program.measurements.of(failure.check)
       and failure.target == targets.of(failure.check)
-      and is_fair(failure.outcome, failure.check, program.fields, waivers)
+      and if is_measured(failure.check, program) {
+        is_fair(failure.outcome, failure.check, program.fields, waivers)
+      } else {
+        failure.outcome is :to_fix([])
+      }
   }
 
   // Only a program with nothing left to fix escapes the mark FIX, and each of those does.
@@ -37,8 +41,12 @@ pub fn judge(program: Program, targets: Targets, waivers: [Waiver]) -> Verdict {
   for check in Check.all {
     measured = program.measurements.of(check)
     target = targets.of(check)
-    if target.allows(measured) { continue }
-    outcome = decide(check, program.fields, waivers)
+    outcome: Outcome = match measured {
+      :level(level) if target.allows(level) => continue
+      :level(_) => decide(check, program.fields, waivers)
+      :missing | :unreadable(_) => :to_fix([])
+    }
+
     failures.push(Failure { check, measured, target, outcome })
   }
 
@@ -47,18 +55,25 @@ pub fn judge(program: Program, targets: Targets, waivers: [Waiver]) -> Verdict {
 
 spec fn passes(check: Check, program: Program, targets: Targets) -> Bool {
   measured = program.measurements
-  match check {
-    :integrated_loudness => is_within(measured.integrated_loudness, targets.integrated_loudness)
-    :true_peak => is_within(measured.true_peak, targets.true_peak)
-    :loudness_range => is_within(measured.loudness_range, targets.loudness_range)
+  (measurement, house) = match check {
+    :integrated_loudness => (measured.integrated_loudness, targets.integrated_loudness)
+    :true_peak => (measured.true_peak, targets.true_peak)
+    :loudness_range => (measured.loudness_range, targets.loudness_range)
   }
+
+  measurement is :level(level) and is_within(level, house)
+}
+
+spec fn is_measured(check: Check, program: Program) -> Bool {
+  program.measurements.of(check) is :level(_)
 }
 
 // Whether the program has nothing left to fix.
 pub spec fn is_cleared(program: Program, targets: Targets, waivers: [Waiver]) -> Bool {
   every check: Check {
     passes(check, program, targets)
-      or any waiver in waivers { entitles(waiver, check, program.fields) }
+      or (is_measured(check, program)
+        and any waiver in waivers { entitles(waiver, check, program.fields) })
   }
 }
 
@@ -160,6 +175,22 @@ pub proof fn nothing_airs_unapproved(
 pub proof fn good_programs_pass(program: Program, targets: Targets, waivers: [Waiver]) {
   claim if judge(program, targets, waivers) returns verdict {
     if every check: Check { passes(check, program, targets) } { verdict.status() is :pass }
+  }
+}
+
+// The harm to avoid: a program airs though nobody knows how loud it is.
+pub proof fn nothing_airs_unmeasured(
+  program: Program,
+  targets: Targets,
+  waivers: [Waiver],
+  check: Check,
+) {
+  claim if judge(program, targets, waivers) returns verdict {
+    if not is_measured(check, program) {
+      verdict.status() is :fix and any failure in verdict.failures {
+        failure.check == check and failure.outcome is :to_fix([])
+      }
+    }
   }
 }
 

@@ -46,6 +46,23 @@ awk 'BEGIN {
 expect_exit 1 "$PROGRAM" log.csv waivers.json --targets targets.json > out
 cmp expected out
 
+# A meter that fails on every tenth program changes no other verdict.
+awk -F, -v OFS=, 'NR > 1 && $5 % 10 == 9 { $2 = "-inf"; $3 = "" } 1' log.csv > faulty.csv
+awk '
+  /^P[0-9]*9:/ {
+    print $1, "FIX"
+    print "  integrated_loudness is \"-inf\", which isn'"'"'t a number in tenths: to fix"
+    print "  true_peak is missing: to fix"
+    getline
+    next
+  }
+  /^100,000/ { $0 = "100,000 programs: 0 passed, 45,000 waived, 55,000 to fix" }
+  1
+' expected > expected_faulty
+
+expect_exit 1 "$PROGRAM" faulty.csv waivers.json --targets targets.json > out
+cmp expected_faulty out
+
 # A report that was lost mustn't look like a clean one.
 head -n 2 log.csv > one.csv
 expect_exit 0 "$PROGRAM" one.csv waivers.json --targets targets.json > out
