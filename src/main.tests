@@ -279,6 +279,18 @@ test "a log that lacks a measurement's column is refused" with scenarios {
   })
 }
 
+test "a waiver's id can't have a comma" with scenarios {
+  with_example(() => {
+    expect run_on(
+      [measured_columns, "news,-25.0,-2.0,8.0"],
+      [entry("A, B", ["integrated_loudness"], ["true"])],
+    )
+      == refused(
+        "waivers.json: waiver A, B: its id has a comma, so it would be cited like two waivers"
+      )
+  })
+}
+
 test "a missing file or option exits with 2" with scenarios {
   with_example(() => {
     expect run_command("x {arguments.trim_prefix("log.csv ")}")
