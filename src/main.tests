@@ -533,6 +533,39 @@ test "leaving a field blank never earns a waiver" (drawn: Row, saved: List<Saved
   }
 }
 
+// ## Citations
+
+table IdPiece | text: Str {
+  letter      | "B"
+  space       | " "
+  comma       | ","
+  semicolon   | ";"
+  colon       | ":"
+}
+
+test "a citation reads back as just the waivers that it cites" (
+  first: List<IdPiece>,
+  second: List<IdPiece>,
+) with scenarios {
+  ids = [("1", first), ("2", second)].map(
+    ((number, pieces)) => "{pieces.map(piece => piece.text).join("")}{number}"
+  )
+
+  with_example(() => {
+    outcome = run_on(
+      [measured_columns, "news,-25.0,-2.0,8.0"],
+      ids.map(id => entry(id, ["integrated_loudness"], ["true"])),
+    )
+
+    if outcome.exit_code == 2 {
+      expect ids.any(id => id.has(','))
+    } else {
+      citation = outcome.stdout.lines()[1].trim_prefix("  {too_quiet}: waived by ")
+      expect citation.split(',').map(id => id.trim()) == ids.map(id => id.trim())
+    }
+  })
+}
+
 // ## Damaged files
 
 type InputFile = log | waivers | targets
