@@ -12,8 +12,6 @@
 - **May a program be in the log twice?** We refuse the log, since we can't tell which row counts.
 - **Are `n/a` and `-` missing fields, and is `News` the same as `news`?** We say no to both, so
   `genre != "news"` waives all three. We could count some words as blank, and ignore case.
-- **May a waiver's id have a comma?** We allow it, though the one id `A, B` is then cited just as the
-  two ids `A` and `B` are.
 
 ## Rules that must always hold
 1. A check passes exactly when the measurement is within its target's tolerance, bounds included.

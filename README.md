@@ -46,7 +46,7 @@ All three are UTF-8, and example/ has one of each.
   sides, bounds included. With `"is_ceiling": true`, any lower measurement passes too. The example's
   numbers are only a sample.
 - **The waivers** each have an `id`, the `checks` that they cover, and `conditions`, all of which have
-  to match.
+  to match. An id can't have a comma, since commas separate the waivers in a citation.
 
 ## Conditions
 A condition compares a column of the log with a value. The value decides how the cell is read.

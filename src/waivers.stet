@@ -14,12 +14,18 @@ type Id = Text where not unicode.trim(it).is_empty(), "can't be blank"
 
 pub data InvalidWaiver { id: Text, problem: Problem }
 
-pub type Problem = repeated_id | no_checks | no_conditions | bad_condition(text: Text, reason: Text)
+pub type Problem =
+  | repeated_id
+  | comma_in_id
+  | no_checks
+  | no_conditions
+  | bad_condition(text: Text, reason: Text)
 
 pub InvalidWaiver is Shown {
   fn text(self) -> Text {
     reason = match @problem {
       :repeated_id => "an earlier waiver has the same id"
+      :comma_in_id => "its id has a comma, so it would be cited like two waivers"
       :no_checks => "it covers no checks"
       :no_conditions => "it has no conditions. To waive every program, give it the condition true"
       :bad_condition(text, why) => "condition `{text}`: {why}"
@@ -52,6 +58,7 @@ pub fn read(text: Str) -> List<Waiver> {
 
     id = unicode.trim(entry.id)
     if ids.has(id) { fail InvalidWaiver { id, problem: :repeated_id } }
+    if id.has(',') { fail InvalidWaiver { id, problem: :comma_in_id } }
     if entry.checks.is_empty() { fail InvalidWaiver { id, problem: :no_checks } }
 
     // Every program would meet all of an empty list, which is too much to grant by accident.
