@@ -1,17 +1,7 @@
 # Notes
 
 ## Open questions
-- **What are the house targets?** The spec gives no numbers, so none are built in. They come from a
-  file that every run has to name.
-- **Is true peak a band or a ceiling?** The spec gives every target a tolerance, which we apply on
-  both sides. A peak limit is usually a ceiling, so a target may say `is_ceiling`.
-- **Does "in tenths" mean -23.4 or -234?** We read -23.4. A finer value isn't rounded.
-- **Does an undecided condition block other waivers?** We say that it stops only its own. If another
-  waiver matches in full, the failure is waived, and there's no note.
-- **Which waiver is cited if several match?** All of them, in the order of the file.
-- **May a program be in the log twice?** We refuse the log, since we can't tell which row counts.
-- **Are `n/a` and `-` missing fields, and is `News` the same as `news`?** We say no to both, so
-  `genre != "news"` waives all three. We could count some words as blank, and ignore case.
+None.
 
 ## Rules that must always hold
 1. A check passes exactly when the measurement is within its target's tolerance, bounds included.
@@ -30,17 +20,21 @@
    verdict.
 
 ## Other rules
+- No targets are built in, so every run names a targets file.
+- Tenths are written -23.4, and never -234, which is read as -234.0. A finer value isn't rounded.
 - Verdicts follow the log's order. A verdict's failures go integrated loudness, true peak, loudness
   range.
 - Spaces around a cell, a column's name or a waiver's id are dropped. Rows with only blank cells, even
   above the header, and columns with no name are skipped. Names and ids are case-sensitive.
 - A log is refused if two columns have the same name, a row isn't as long as the header, or a
-  program's id is blank.
+  program's id is blank or repeated.
 - A condition reads a measurement's cell as it would any other. So -23.04 is a number there, though
   it isn't a usable measurement.
 - A condition's column that the log doesn't have is a missing field, and not an error.
 - A missing field doesn't matter if the rest of its condition settles the answer, as a true side of
   an `or` does.
+- An undecided condition stops only its own waiver. If another matches in full, the failure is waived,
+  and has no note.
 - An undecided condition gets its note even if another condition of that waiver isn't met.
 - Notes follow the order of the waivers and their conditions. A note names every field of its
   condition that's missing or unreadable, even one in a part that's already settled.

@@ -67,6 +67,10 @@ dropped, so a condition such as `genre != 'news '` is refused. If a condition de
 that's missing, or that can't be read as its kind of value, that waiver doesn't apply, and a note
 names the field.
 
+**Careful with `!=`.** A cell is missing only if it's blank, and `=`, `!=` and `in` keep case. So
+`genre != "news"` is met by `News`, `n/a` and `-`. List the values that you want instead, as in
+`genre in ("music", "drama")`.
+
 ## What's proved
 These hold for every input, in any run that doesn't crash or run out of memory.
 

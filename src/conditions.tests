@@ -25,6 +25,12 @@ test "= minds the case of letters, and starts_with doesn't" {
   expect answer(`source starts_with "archive"`, [("source", "ARCHIVE-3")]) == :met
 }
 
+test "!= is met by another case or a placeholder, which a list of the wanted values keeps out" {
+  genre = each("News", "n/a", "-")
+  expect answer(`genre != "news"`, [("genre", genre)]) == :met
+  expect answer(`genre in ("news", "drama")`, [("genre", genre)]) == :unmet
+}
+
 test "a cell is read as the kind of value that it's compared with" {
   expect answer(`episode = "007"`, [("episode", "7")]) == :unmet
   expect answer(`episode = 7`, [("episode", "007")]) == :met
