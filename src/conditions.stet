@@ -439,7 +439,6 @@ proof fn clause_stays_known(clause: Clause, truth: Bool, fields: Fields, other: 
     clause.is_known(truth, other)
   }
 
-  if clause is :test(test) { a_date_means_the_whole_day(test, fields, other) }
   if clause is :all_of(parts) | :any_of(parts) | :none_of(parts) {
     wanted = if clause is :none_of(_) { not truth } else { truth }
     prove every part in parts {
