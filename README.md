@@ -78,7 +78,7 @@ These hold for every input, in any run that doesn't crash or run out of memory.
 - If the log is accepted, its first row that isn't blank is the header. Each later one becomes one
   program, in order, with that row's id, measurements and cells. No two programs have the same id,
   and no two columns the same name.
-- A row's cells make a program exactly when they include an id, whatever its measurements are.
+- Reading one row's cells as a program fails only if its id is blank, and never for a measurement.
 - If the waivers are accepted, each has the id, the checks and all the conditions of its entry. No two
   have the same id. A condition keeps every comparison that was parsed, joined in the same way.
   None of them puts text in order.
@@ -90,8 +90,9 @@ These hold for every input, in any run that doesn't crash or run out of memory.
   written in them, whatever valid time and zone follow.
 - A comparison with a time is never decided by a cell that has only a date.
 - A missing or unreadable field never earns a waiver. Each waiver that's cited would still apply
-  whatever those cells held, and whatever time of day was added to a date. That leaves out a cell that
-  the waiver also compares with text, since any cell can be read as text, even `n/a`.
+  whatever those cells held, and whatever time of day was added to a date. A cell counts as unreadable
+  here only if none of that waiver's comparisons can read it, and a comparison with text reads any
+  cell, even `n/a` or a date.
 
 **Verdicts**
 - A check passes exactly when it has a measurement that's within its own target's tolerance, bounds
@@ -127,9 +128,9 @@ The proofs stop at these:
 - **The exit code** when the arguments are wrong or a pipe is closed.
 
 The tests draw conditions of every kind on rows with blank and garbled cells, and compare their
-answers, and whole runs, with a separate model of the spec. They also put stray spaces in conditions
-and blank rows in logs, damage the files, and run 100,000 programs and conditions of 100,000 parts or
-more through the built command.
+answers, and whole runs, with a separate model of the spec. They also draw times, zones, unmeasured
+programs and waivers' ids, put stray spaces in conditions and blank rows in logs, damage the files, and
+run 100,000 programs and conditions of 100,000 parts or more through the built command.
 
 The log is held in memory, at about 1 KB for a row like the example's. Each failure is tried against
 every waiver that covers it, so 100,000 failures and 1,000 such waivers take about 20 seconds.
