@@ -5,27 +5,33 @@ None.
 
 ## Rules that must always hold
 1. A check passes exactly when the measurement is within its target's tolerance, bounds included.
-   A ceiling has no lower bound.
+   A ceiling has no lower bound. If the target is unknown, it has to be within every possible one.
 2. A failure is waived only by a waiver that covers that check and whose every condition matches the
    program. The verdict cites that waiver.
 3. Missing information, including a missing time of day, never earns a waiver. A condition that can't
-   be decided leaves the failure unwaived, with a note that names the missing field. A note never
-   blames a field that its comparison could read.
-4. Every failing check is in the verdict exactly once, and no passing check is.
+   be decided leaves the failure unwaived, with a note that names the missing field, unless no waiver
+   could apply to that failure anyway. A note never blames a field that its comparison could read.
+4. Every failing check is in the verdict exactly once, however many profiles could apply, and no
+   passing check is.
 5. Every program in the log gets exactly one verdict, or else the run is refused and none does.
 6. A run on a log exits with 0 only if its whole report was written and nothing is left to fix.
 7. Programs logged with the same day get the same answer from any comparison with a date, whatever
    their valid times and zones.
 8. A check with no usable measurement is never passed or waived, and never changes another program's
    verdict.
+9. Missing information never gets a check passed or waived under the wrong target. Whatever a blank or
+   unreadable field should have held, a check that passed would still pass, and a waived one would
+   have the same target.
+10. A failure against a profile that isn't waivable, or against an unknown target, is never waived.
+11. A measurement never chooses a target.
 
 ## Other rules
 - No targets are built in, so every run names a targets file.
 - Tenths are written -23.4, and never -234, which is read as -234.0. A finer value isn't rounded.
 - Verdicts follow the log's order. A verdict's failures go integrated loudness, true peak, loudness
   range.
-- Spaces around a cell, a column's name or a waiver's id are dropped. Rows with only blank cells, even
-  above the header, and columns with no name are skipped. Names and ids are case-sensitive.
+- Spaces around a cell, a column's name or an id are dropped. Rows with only blank cells, even above
+  the header, and columns with no name are skipped. Names and ids are case-sensitive.
 - A log is refused if two columns have the same name, a row isn't as long as the header, or a
   program's id is blank or repeated.
 - A condition reads a measurement's cell as it would any other. So -23.04 is a number there, though
@@ -50,5 +56,13 @@ None.
 - A condition is also refused if it has a space that the log would drop: around a field's name, or
   around a text. The text after `contains` may have spaces at either end, and `starts_with`'s at its
   end.
-- An unknown or repeated name in either JSON file is refused.
+- A profile's id and conditions are refused just as a waiver's are, so it needs at least one condition.
+  One that names a measurement's column is refused even in a part that can't matter.
+- A profile whose `targets` is left out, null or empty is refused by its id. A null in place of one
+  check's target, or of `is_waivable`, is refused too.
+- A profile that's ruled out gets no note, even if another of its conditions is undecided.
+- Each open profile counts as possible by itself, even if no value of the missing field could select
+  it. A target stays unknown even if all the possible ones are equal.
+- A failure whose target is unknown ends with a plain "to fix", even if no possible profile is waivable.
+- An unknown or repeated name in any JSON file is refused.
 - Control characters from a file, such as a line break in an id, are shown as U+FFFD in the report.
