@@ -257,7 +257,32 @@ pub fn Condition.answer(self, fields: Fields) -> Answer {
   :undecided(gaps.into_list())
 }
 
+// Whether any of its comparisons is of this field, even one that can't change the answer.
+pub fn Condition.reads(self, field: Str) -> Bool {
+  claim result == @mentions(field)
+
+  @clause.reads(field)
+}
+
+fn Clause.reads(self, field: Str) -> Bool {
+  claim result == @mentions(field)
+
+  match self {
+    :test(test) => test.field == field
+    :all_of(parts) | :any_of(parts) | :none_of(parts) => parts.any(part => part.reads(field))
+  }
+}
+
 // ## What a condition means
+
+pub spec fn Condition.mentions(self, field: Str) -> Bool { @clause.mentions(field) }
+
+spec fn Clause.mentions(self, field: Str) -> Bool {
+  match self {
+    :test(test) => test.field == field
+    :all_of(parts) | :any_of(parts) | :none_of(parts) => any part in parts { part.mentions(field) }
+  }
+}
 
 // Whether the clause has the filter's comparisons, all of them, and joined in the same way.
 spec fn Clause.says(self, filter: Filter) -> Bool {

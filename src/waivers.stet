@@ -10,7 +10,7 @@ pub data Waiver { id: Text, checks: List<Check>, conditions: List<Condition> }
 data Entry { id: Id, checks: List<Check>, conditions: List<Text> }
 Entry is Json
 
-type Id = Text where not unicode.trim(it).is_empty(), "can't be blank"
+pub type Id = Text where not unicode.trim(it).is_empty(), "can't be blank"
 
 pub data InvalidWaiver { id: Text, problem: Problem }
 
