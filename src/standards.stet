@@ -1,0 +1,116 @@
+// Chooses the target for each of a program's checks, from the house's and the profiles'.
+import ./checks { Check, Level, Target, Targets, is_within }
+import ./log { Fields }
+import ./profiles { Profile }
+
+pub data Standards { house: Targets, profiles: List<Profile> }
+
+pub type Choice = house(Target) | profile(id: Text, target: Target, is_waivable: Bool) | unknown
+
+// A profile that gives the check no target is as good as ruled out.
+type Standing = applies(Target) | open(Target) | ruled_out
+
+fn standing(profile: Profile, check: Check, fields: Fields) -> Standing {
+  claim match result {
+    :applies(target) => profile.targets.of(check) == target and settles(profile, check, fields)
+    :open(target) => profile.targets.of(check) == target and is_open(profile, check, fields)
+    :ruled_out => not is_candidate(profile, check, fields)
+  }
+
+  target = profile.targets.of(check) else return :ruled_out
+  var has_undecided = false
+  for condition in profile.conditions {
+    match condition.answer(fields) {
+      :met => {}
+      :unmet => return :ruled_out
+      :undecided(_) => has_undecided = true
+    }
+  }
+
+  if has_undecided { :open(target) } else { :applies(target) }
+}
+
+pub fn Standards.choose(self, check: Check, fields: Fields) -> Choice {
+  claim result == @choice(check, fields)
+
+  for profile in @profiles {
+    match standing(profile, check, fields) {
+      :applies(target) => return :profile(profile.id, target, profile.is_waivable)
+      :open(_) => return :unknown
+      :ruled_out => {}
+    }
+  }
+
+  :house(@house.of(check))
+}
+
+// Whether the level is within every target that the check could have. If it's known, that's one.
+pub fn Standards.allows(self, level: Level, check: Check, fields: Fields) -> Bool {
+  claim result == @is_within_all(level, check, fields)
+
+  for profile in @profiles {
+    match standing(profile, check, fields) {
+      :applies(target) => return target.allows(level)
+      :open(target) => if not target.allows(level) { return false }
+      :ruled_out => {}
+    }
+  }
+
+  @house.of(check).allows(level)
+}
+
+// Returns the open profiles that leave the check's target unknown, in the order of the file.
+pub fn Standards.open_profiles(self, check: Check, fields: Fields) -> List<read Profile> {
+  var open = List<read Profile>()
+  for profile in @profiles {
+    match standing(profile, check, fields) {
+      :applies(_) => break
+      :open(_) => open.push(profile)
+      :ruled_out => {}
+    }
+  }
+
+  open
+}
+
+// ## What it means to choose a target
+
+// Whether the profile gives the check a target, and isn't ruled out.
+spec fn is_candidate(profile: Profile, check: Check, fields: Fields) -> Bool {
+  profile.targets.of(check) is not none
+    and every condition in profile.conditions { not condition.is_known(false, fields) }
+}
+
+// Whether it gives the check a target and applies, so that no later profile matters.
+spec fn settles(profile: Profile, check: Check, fields: Fields) -> Bool {
+  is_candidate(profile, check, fields)
+    and every condition in profile.conditions { condition.is_known(true, fields) }
+}
+
+spec fn is_open(profile: Profile, check: Check, fields: Fields) -> Bool {
+  is_candidate(profile, check, fields) and not settles(profile, check, fields)
+}
+
+pub spec fn Standards.choice(self, check: Check, fields: Fields) -> Choice {
+  at = @profiles.find_where(profile => is_candidate(profile, check, fields))
+    else return :house(@house.of(check))
+  first = @profiles[at]
+  if settles(first, check, fields) and first.targets.of(check) is some(target) {
+    :profile(first.id, target, first.is_waivable)
+  } else {
+    :unknown
+  }
+}
+
+// Whether no profile ahead of this position settles the check. The house comes after them all.
+spec fn Standards.reaches(self, position: Int, check: Check, fields: Fields) -> Bool {
+  every at, profile in @profiles { at >= position or not settles(profile, check, fields) }
+}
+
+pub spec fn Standards.is_within_all(self, level: Level, check: Check, fields: Fields) -> Bool {
+  (every at, profile in @profiles {
+    if is_candidate(profile, check, fields) and @reaches(at, check, fields) {
+      profile.targets.of(check) is some(target) and is_within(level, target)
+    }
+  }) and if @reaches(@profiles.size, check, fields) { is_within(level, @house.of(check)) }
+}
