@@ -1,34 +1,37 @@
-// The command: it reads the three files, and prints a verdict for each program.
+// The command: it reads the files, and prints a verdict for each program.
 import cli
-import csv
+import csv { ParseError }
 import io
 import json
 import scan
 import system
-import ./checks { Targets }
-import ./log { Program }
+import ./checks
+import ./log { InvalidLog, Program }
+import ./profiles { InvalidProfile }
 import ./report
+import ./standards { Standards }
 import ./verdicts { Status, Verdict }
-import ./waivers { Waiver }
+import ./waivers { InvalidWaiver, Waiver }
 
 // Applies saved waivers to a loudness measurement log, and prints a verdict for each program. Exits
 // with 1 if a program has a failure to fix, and with 2 if a file can't be used.
 data Options {
-  log: cli.File,      // the measurements, as CSV
-  waivers: cli.File,  // the waivers, as JSON
-  targets: cli.File,  // the house targets, as JSON
+  log: cli.File,        // the measurements, as CSV
+  waivers: cli.File,    // the waivers, as JSON
+  targets: cli.File,    // the house targets, as JSON
+  profiles: cli.File?,  // other targets for some programs, as JSON
 }
 
 Options is cli.Cli {
-  log as "LOG", waivers as "WAIVERS", targets as "--targets FILE"
+  log as "LOG", waivers as "WAIVERS", targets as "--targets FILE", profiles as "--profiles FILE"
 }
 
-data Inputs { programs: List<Program>, waivers: List<Waiver>, targets: Targets }
+data Inputs { programs: List<Program>, waivers: List<Waiver>, targets: Standards }
 data BadInput { message: Text }
 
 fn load<T: Owned>(
   file: cli.File,
-  parse: fn(Str) -> T fails json.Error | csv.ParseError | log.InvalidLog | waivers.InvalidWaiver,
+  parse: fn(Str) -> T fails json.Error | ParseError | InvalidLog | InvalidWaiver | InvalidProfile,
 ) -> T {
   text = io.read_text(file.path()) catch e { fail BadInput { message: e.unquoted() } }
   parse(text) catch e {
@@ -63,8 +66,18 @@ fn read_inputs(options: Options) -> Inputs {
 
   claim if succeeds {
     any checks.read_targets(text) returned house {
-      result.targets == house and any io.read_text(path, _) returned contents {
+      result.targets.house == house and any io.read_text(path, _) returned contents {
         path.display() == options.targets.path().display() and contents == text
+      }
+    }
+  }
+
+  claim if succeeds { profiles.has_unique_ids(result.targets.profiles) }
+  claim if succeeds and options.profiles is none { result.targets.profiles.is_empty() }
+  claim if succeeds and options.profiles is some(file) {
+    any profiles.read(text) returned saved {
+      identical(result.targets.profiles, saved) and any io.read_text(path, _) returned contents {
+        path.display() == file.path().display() and contents == text
       }
     }
   }
@@ -76,7 +89,10 @@ fn read_inputs(options: Options) -> Inputs {
   }
 
   Inputs {
-    targets: load(options.targets, checks.read_targets),
+    targets: Standards {
+      house: load(options.targets, checks.read_targets),
+      profiles: if options.profiles is some(file) { load(file, profiles.read) } else { [] },
+    },
     waivers: load(options.waivers, waivers.read),
     programs: load(options.log, log.read),
   }

@@ -2,6 +2,7 @@
 import printf
 import ./checks { Target }
 import ./conditions { Gap }
+import ./standards { Choice }
 import ./verdicts { Failure, Note, Status, Verdict }
 
 table label(status: Status) -> Str {
@@ -12,11 +13,13 @@ table label(status: Status) -> Str {
 
 // One line for the program, one below it for each failure, and one below that for each note.
 pub fn describe(verdict: Verdict) -> Text {
-  var text = line("{verdict.program}: {label(verdict.status())}")
+  under = if verdict.profiles.is_empty() { "" } else { " under {verdict.profiles.join(", ")}" }
+  var text = line("{verdict.program}: {label(verdict.status())}{under}")
   for failure in verdict.failures {
     text += line("  {describe_failure(failure)}")
     if failure.outcome is :to_fix(notes) {
-      for note in notes { text += line("    note: {describe_note(note)}") }
+      owner = if failure.target is :unknown { "profile" } else { "waiver" }
+      for note in notes { text += line("    note: {owner} {describe_note(note)}") }
     }
   }
 
@@ -30,10 +33,11 @@ fn describe_failure(failure: Failure) -> Text {
   outcome = match failure.outcome {
     :waived(ids) => "waived by {ids.join(", ")}"
     :to_fix(_) => "to fix"
+    :no_waiver_allowed => "to fix, no waiver allowed"
   }
 
   measured = match failure.measured {
-    :level(level) => "{level} {failure.check.unit} ({describe_target(failure.target)})"
+    :level(level) => "{level} {failure.check.unit} ({describe_choice(failure.target)})"
     :missing => "is missing"
     :unreadable(cell) => "is \"{cell}\", which isn't a number in tenths"
   }
@@ -41,17 +45,25 @@ fn describe_failure(failure: Failure) -> Text {
   "{failure.check.name} {measured}: {outcome}"
 }
 
-fn describe_target(house: Target) -> Text {
-  if house.is_ceiling {
-    "ceiling {house.target} + {house.tolerance}"
+fn describe_choice(choice: Choice) -> Text {
+  match choice {
+    :house(target) => describe_target(target)
+    :profile(id, target, _) => "{id} {describe_target(target)}"
+    :unknown => "target unknown"
+  }
+}
+
+fn describe_target(chosen: Target) -> Text {
+  if chosen.is_ceiling {
+    "ceiling {chosen.target} + {chosen.tolerance}"
   } else {
-    "target {house.target} +/- {house.tolerance}"
+    "target {chosen.target} +/- {chosen.tolerance}"
   }
 }
 
 fn describe_note(note: Note) -> Text {
   gaps = note.gaps.map(describe_gap).join("; ")
-  "waiver {note.waiver} can't decide `{note.condition}`: {gaps}"
+  "{note.id} can't decide `{note.condition}`: {gaps}"
 }
 
 fn describe_gap(gap: Gap) -> Text {

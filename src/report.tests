@@ -1,6 +1,7 @@
+const peak_target = Target { target: -1.0, tolerance: 0.2, is_ceiling: true }
+
 fn peak_failure(take outcome: verdicts.Outcome) -> Failure {
-  target = Target { target: -1.0, tolerance: 0.2, is_ceiling: true }
-  Failure { check: :true_peak, measured: :level(-0.5), target, outcome }
+  Failure { check: :true_peak, measured: :level(-0.5), target: :house(peak_target), outcome }
 }
 
 test "a program that passes takes one line" {
@@ -14,7 +15,7 @@ test "a waived failure cites every waiver" {
 
 test "a note names each field that's missing or unreadable" {
   gaps: List<Gap> = [:missing("genre"), :unreadable("year", "70s", :number)]
-  note = Note { waiver: "A", condition: "genre = 'music' or year < 1990", gaps }
+  note = Note { id: "A", condition: "genre = 'music' or year < 1990", gaps }
   expect describe(Verdict { program: "P", failures: [peak_failure(:to_fix([note]))] }).lines() == [
     "P: FIX",
     "  true_peak -0.5 dBTP (ceiling -1.0 + 0.2): to fix",
@@ -25,15 +26,16 @@ test "a note names each field that's missing or unreadable" {
 
 test "no text from a file can add a line or move the cursor" {
   forged = "X: PASS{each("\n", "\r", "\u{1b}[2K")}Y"
-  note = Note { waiver: forged, condition: forged, gaps: [:unreadable(forged, forged, :date)] }
+  note = Note { id: forged, condition: forged, gaps: [:unreadable(forged, forged, :date)] }
   unmeasured = Failure { ..peak_failure(:to_fix([])), measured: :unreadable(forged) }
   failures: List<Failure> = [
     peak_failure(:waived([forged])),
     peak_failure(:to_fix([note])),
     unmeasured,
+    Failure { ..peak_failure(:no_waiver_allowed), target: :profile(forged, peak_target, false) },
   ]
-  text = describe(Verdict { program: forged, failures })
-  expect text.lines().size == 5 and not text.contains("\r") and not text.contains("\u{1b}")
+  text = describe(Verdict { program: forged, profiles: [forged], failures })
+  expect text.lines().size == 6 and not text.contains("\r") and not text.contains("\u{1b}")
 }
 
 test "the summary counts programs by their status" {

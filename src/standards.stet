@@ -73,6 +73,11 @@ pub fn Standards.open_profiles(self, check: Check, fields: Fields) -> List<read 
   open
 }
 
+// Returns the profiles' ids that are among these, each once.
+pub fn Standards.in_file_order(self, ids: [Text]) -> List<Text> {
+  @profiles.filter_map(profile => if ids.has(profile.id) { copy profile.id } else { none })
+}
+
 // ## What it means to choose a target
 
 // Whether the profile gives the check a target, and isn't ruled out.

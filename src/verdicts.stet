@@ -1,21 +1,24 @@
 // Decides each program's verdict: which checks fail, and which of those failures are waived.
-import ./checks { Check, Measurement, Target, Targets, is_within }
-import ./conditions { Gap }
+import ./checks { Check, Level, Measurement }
+import ./conditions { Condition, Gap }
 import ./log { Fields, Program }
+import ./standards { Choice, Standards }
 import ./waivers { Waiver, has_unique_ids }
 
-// A condition that couldn't be decided, in a waiver that covers the failing check.
-pub data Note { waiver: Text, condition: Text, gaps: List<Gap> }
+// A condition that couldn't be decided. `id` is that of an open profile if the failure's target is
+// unknown, and otherwise of a waiver that covers the check.
+pub data Note { id: Text, condition: Text, gaps: List<Gap> }
 
-pub type Outcome = waived(by: List<Text>) | to_fix(notes: List<Note>)
+pub type Outcome = waived(by: List<Text>) | to_fix(notes: List<Note>) | no_waiver_allowed
 
-pub data Failure { check: Check, measured: Measurement, target: Target, outcome: Outcome }
+pub data Failure { check: Check, measured: Measurement, target: Choice, outcome: Outcome }
 
-pub data Verdict { program: Text, failures: List<Failure> }
+// `profiles` has the id of each one that gave a check its target.
+pub data Verdict { program: Text, profiles: List<Text> = [], failures: List<Failure> }
 
 pub type Status = pass | waived | fix
 
-pub fn judge(program: Program, targets: Targets, waivers: [Waiver]) -> Verdict {
+pub fn judge(program: Program, targets: Standards, waivers: [Waiver]) -> Verdict {
   claim result.program == program.id
 
   // Every failing check is listed exactly once, and no passing check is.
@@ -26,53 +29,84 @@ pub fn judge(program: Program, targets: Targets, waivers: [Waiver]) -> Verdict {
 
   claim every failure in result.failures {
     failure.measured == program.measurements.of(failure.check)
-      and failure.target == targets.of(failure.check)
-      and if is_measured(failure.check, program) {
-        is_fair(failure.outcome, failure.check, program.fields, waivers)
-      } else {
+      and failure.target == targets.choice(failure.check, program.fields)
+      and if not is_measured(failure.check, program) {
         failure.outcome is :to_fix([])
+      } else {
+        match failure.target {
+          :house(_) | :profile(_, _, true) =>
+            is_fair(failure.outcome, failure.check, program.fields, waivers)
+          :profile(_, _, false) => failure.outcome is :no_waiver_allowed
+          :unknown => failure.outcome is :to_fix(_)
+        }
       }
   }
 
   // Only a program with nothing left to fix escapes the mark FIX, and each of those does.
   claim (result.status() is not :fix) == is_cleared(program, targets, waivers)
 
-  var failures = List<Failure>()
+  var failures = List<Failure>(), chosen = List<Text>()
   for check in Check.all {
     measured = program.measurements.of(check)
-    target = targets.of(check)
+    target = targets.choose(check, program.fields)
+    if target is :profile(id, _, _) { chosen.push(id) }
     outcome: Outcome = match measured {
-      :level(level) if target.allows(level) => continue
-      :level(_) => decide(check, program.fields, waivers)
+      :level(level) => weigh(level, target, check, program.fields, targets, waivers) else continue
       :missing | :unreadable(_) => :to_fix([])
     }
 
     failures.push(Failure { check, measured, target, outcome })
   }
 
-  Verdict { program: program.id, failures }
+  Verdict { program: program.id, profiles: targets.in_file_order(chosen), failures }
 }
 
-spec fn passes(check: Check, program: Program, targets: Targets) -> Bool {
+// Returns none if the level passes.
+fn weigh(
+  level: Level,
+  chosen: Choice,
+  check: Check,
+  fields: Fields,
+  targets: Standards,
+  waivers: [Waiver],
+) -> Outcome? {
+  match chosen {
+    :house(target) | :profile(_, target, _) if target.allows(level) => none
+    :house(_) | :profile(_, _, true) => decide(check, fields, waivers)
+    :profile(_, _, false) => :no_waiver_allowed
+    :unknown if targets.allows(level, check, fields) => none
+    :unknown => :to_fix(
+      targets.open_profiles(check, fields)
+        .flat_map(profile => notes_on(profile.id, profile.conditions, fields))
+    )
+  }
+}
+
+spec fn passes(check: Check, program: Program, targets: Standards) -> Bool {
   measured = program.measurements
-  (measurement, house) = match check {
-    :integrated_loudness => (measured.integrated_loudness, targets.integrated_loudness)
-    :true_peak => (measured.true_peak, targets.true_peak)
-    :loudness_range => (measured.loudness_range, targets.loudness_range)
+  measurement = match check {
+    :integrated_loudness => measured.integrated_loudness
+    :true_peak => measured.true_peak
+    :loudness_range => measured.loudness_range
   }
 
-  measurement is :level(level) and is_within(level, house)
+  measurement is :level(level) and targets.is_within_all(level, check, program.fields)
 }
 
 spec fn is_measured(check: Check, program: Program) -> Bool {
   program.measurements.of(check) is :level(_)
 }
 
+spec fn may_be_waived(check: Check, program: Program, targets: Standards) -> Bool {
+  is_measured(check, program)
+    and targets.choice(check, program.fields) is :house(_) | :profile(_, _, true)
+}
+
 // Whether the program has nothing left to fix.
-pub spec fn is_cleared(program: Program, targets: Targets, waivers: [Waiver]) -> Bool {
+pub spec fn is_cleared(program: Program, targets: Standards, waivers: [Waiver]) -> Bool {
   every check: Check {
     passes(check, program, targets)
-      or (is_measured(check, program)
+      or (may_be_waived(check, program, targets)
         and any waiver in waivers { entitles(waiver, check, program.fields) })
   }
 }
@@ -88,11 +122,12 @@ spec fn is_fair(outcome: Outcome, check: Check, fields: Fields, waivers: [Waiver
   match outcome {
     :waived(ids) => ids.size > 0 and ids == earned(check, fields, waivers)
     :to_fix(notes) => earned(check, fields, waivers).size == 0
-      and notes.map(note => (note.waiver, note.condition))
+      and notes.map(note => (note.id, note.condition))
         == waivers.flat_map(waiver => open_questions(waiver, check, fields))
       and every note in notes {
-        any waiver in waivers { names_gaps(note, waiver, fields) }
+        any waiver in waivers { names_gaps(note, waiver.id, waiver.conditions, fields) }
       }
+    :no_waiver_allowed => false
   }
 }
 
@@ -100,18 +135,21 @@ spec fn earned(check: Check, fields: Fields, waivers: [Waiver]) -> List<Text> {
   waivers.filter(waiver => entitles(waiver, check, fields)).map(waiver => waiver.id)
 }
 
-// The waiver's id with the text of each of its undecided conditions, if it covers the check.
 spec fn open_questions(waiver: Waiver, check: Check, fields: Fields) -> List<(Text, Text)> {
-  if not waiver.checks.has(check) { return [] }
-  waiver.conditions
+  if waiver.checks.has(check) { undecided(waiver.id, waiver.conditions, fields) } else { [] }
+}
+
+// The id with the text of each undecided condition.
+spec fn undecided(id: Text, conditions: [Condition], fields: Fields) -> List<(Text, Text)> {
+  conditions
     .filter(
       condition => not condition.is_known(true, fields) and not condition.is_known(false, fields)
     )
-    .map(condition => (waiver.id, condition.text))
+    .map(condition => (id, condition.text))
 }
 
-spec fn names_gaps(note: Note, waiver: Waiver, fields: Fields) -> Bool {
-  note.waiver == waiver.id and any condition in waiver.conditions {
+spec fn names_gaps(note: Note, id: Text, conditions: [Condition], fields: Fields) -> Bool {
+  note.id == id and any condition in conditions {
     note.condition == condition.text and condition.lacks(note.gaps, fields)
   }
 }
@@ -127,7 +165,10 @@ fn decide(check: Check, fields: Fields, waivers: [Waiver]) -> Outcome {
 
   if not ids.is_empty() { return :waived(ids) }
   var notes = List<Note>()
-  for waiver in waivers { notes += notes_on(waiver, check, fields) }
+  for waiver in waivers {
+    if waiver.checks.has(check) { notes += notes_on(waiver.id, waiver.conditions, fields) }
+  }
+
   :to_fix(notes)
 }
 
@@ -137,14 +178,13 @@ fn applies(waiver: Waiver, check: Check, fields: Fields) -> Bool {
   waiver.checks.has(check) and waiver.conditions.all(condition => condition.answer(fields) is :met)
 }
 
-fn notes_on(waiver: Waiver, check: Check, fields: Fields) -> List<Note> {
-  claim result.map(note => (note.waiver, note.condition)) == open_questions(waiver, check, fields)
-  claim every note in result { names_gaps(note, waiver, fields) }
+fn notes_on(id: Str, conditions: [Condition], fields: Fields) -> List<Note> {
+  claim result.map(note => (note.id, note.condition)) == undecided(id, conditions, fields)
+  claim every note in result { names_gaps(note, id, conditions, fields) }
 
-  if not waiver.checks.has(check) { return [] }
-  waiver.conditions.filter_map(condition => {
+  conditions.filter_map(condition => {
     :undecided(gaps) = condition.answer(fields) else return none
-    Note { waiver: waiver.id, condition: condition.text, gaps }
+    Note { id, condition: condition.text, gaps }
   })
 }
 
@@ -153,14 +193,14 @@ pub fn Verdict.status(self) -> Status {
   claim (result is :fix) == any failure in @failures { failure.outcome is not :waived(_) }
 
   if @failures.is_empty() { return :pass }
-  if @failures.any(failure => failure.outcome is :to_fix(_)) { :fix } else { :waived }
+  if @failures.any(failure => failure.outcome is not :waived(_)) { :fix } else { :waived }
 }
 
 // The harm to avoid: a program that's too loud, too quiet or clipped is cleared to air, though no
 // supervisor agreed to that.
 pub proof fn nothing_airs_unapproved(
   program: Program,
-  targets: Targets,
+  targets: Standards,
   waivers: [Waiver],
   check: Check,
 ) {
@@ -172,7 +212,7 @@ pub proof fn nothing_airs_unapproved(
 }
 
 // The opposite harm: a program that meets every target is held up, whatever the waivers say.
-pub proof fn good_programs_pass(program: Program, targets: Targets, waivers: [Waiver]) {
+pub proof fn good_programs_pass(program: Program, targets: Standards, waivers: [Waiver]) {
   claim if judge(program, targets, waivers) returns verdict {
     if every check: Check { passes(check, program, targets) } { verdict.status() is :pass }
   }
@@ -181,7 +221,7 @@ pub proof fn good_programs_pass(program: Program, targets: Targets, waivers: [Wa
 // The harm to avoid: a program airs though nobody knows how loud it is.
 pub proof fn nothing_airs_unmeasured(
   program: Program,
-  targets: Targets,
+  targets: Standards,
   waivers: [Waiver],
   check: Check,
 ) {
@@ -198,7 +238,7 @@ pub proof fn nothing_airs_unmeasured(
 // cells should have held, each waiver that's cited would still be earned.
 pub proof fn gaps_earn_no_waiver(
   program: Program,
-  targets: Targets,
+  targets: Standards,
   waivers: [Waiver],
   corrected: Fields,
 ) {
@@ -236,7 +276,7 @@ spec fn only_gaps_differ(waiver: Waiver, fields: Fields, other: Fields) -> Bool 
 }
 
 // A citation leads to one waiver, and is made once, since `waivers.read` refuses a repeated id.
-pub proof fn no_waiver_is_cited_twice(program: Program, targets: Targets, waivers: [Waiver]) {
+pub proof fn no_waiver_is_cited_twice(program: Program, targets: Standards, waivers: [Waiver]) {
   require has_unique_ids(waivers)
 
   claim if judge(program, targets, waivers) returns verdict {

@@ -1,3 +1,5 @@
+import ./checks { Target, Targets }
+
 const house = Targets {
   integrated_loudness: Target { target: -23.0, tolerance: 0.5 },
   true_peak: Target { target: -1.0, tolerance: 0.0, is_ceiling: true },
@@ -11,7 +13,7 @@ fn waiver(id: Str, covered: [Check], texts: [Str]) -> Waiver {
 // Judges a row that has the three measurements, a genre and a source.
 fn verdict(row: Str, saved: [Waiver]) -> Verdict {
   header = "program,integrated_loudness,true_peak,loudness_range,genre,source"
-  judge(log.read("{header}\nP,{row}")[0], house, saved)
+  judge(log.read("{header}\nP,{row}")[0], Standards { house, profiles: [] }, saved)
 }
 
 fn outcomes(row: Str, saved: [Waiver]) -> List<(Check, Outcome)> {
@@ -55,7 +57,7 @@ test "a failure that two waivers match is listed once, and cites each once" {
 
 test "an undecided condition leaves a note on the failures that its waiver covers" {
   saved = [waiver("A", [:true_peak], [is_music, is_archive])]
-  note = Note { waiver: "A", condition: is_archive, gaps: [:missing("source")] }
+  note = Note { id: "A", condition: is_archive, gaps: [:missing("source")] }
   expect outcomes("-23,0,20,{each("music", "news")},", saved)
     == [(:true_peak, :to_fix([note])), (:loudness_range, :to_fix([]))]
 }
