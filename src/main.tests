@@ -692,7 +692,86 @@ fn model_outcome(row: Row, check: Int, saved: [Saved]) -> Text {
   if cited.is_empty() { "to fix\n{notes}" } else { "waived by {cited.join(", ")}\n" }
 }
 
-fn model(rows: [Row], saved: [Saved]) -> CommandResult {
+// A target, by its distance in tenths from the house's, which is `Aim {}`.
+data Aim { shift: Offset = 0, tolerance: Slack = 2, is_ceiling: Bool = false }
+type Slack = Int where 0 <= it <= 4
+
+fn Aim.accepts(self, offset: Int) -> Bool {
+  (offset - @shift).abs() <= @tolerance or (@is_ceiling and offset < @shift)
+}
+
+fn Aim.text(self, check: Int) -> Text {
+  (word, sign) = if @is_ceiling { ("ceiling", "+") } else { ("target", "+/-") }
+  "{word} {tenths(target_tenths[check] + @shift)} {sign} {tenths(@tolerance)}"
+}
+
+data Delivery { aims: [Aim?; 3], first: Rule, second: Rule?, is_waivable: Bool }
+
+// A profile can't read a measurement, so it has another rule in place of that one.
+fn Delivery.rules(self) -> List<Rule> {
+  drawn: List<Rule> = if @second is some(second) { [@first, second] } else { [@first] }
+  drawn.map(rule => if rule is :preset(:hot) { Rule.preset(:old) } else { rule })
+}
+
+fn Delivery.applies(self, row: Row) -> Bool { @rules().all(rule => rule.test(row).0 == true) }
+
+// The numbers of the profiles that give the check a target, and aren't ruled out.
+fn candidates(row: Row, check: Int, deliveries: [Delivery]) -> List<Int> {
+  var numbers = List<Int>()
+  for number, delivery in deliveries {
+    is_ruled_out = delivery.rules().any(rule => rule.test(row).0 == false)
+    if delivery.aims[check] is not none and not is_ruled_out { numbers.push(number) }
+  }
+
+  numbers
+}
+
+// Returns what's said of a measured check after its unit, or none if it passes.
+fn model_failure(row: Row, check: Int, saved: [Saved], deliveries: [Delivery]) -> Text? {
+  offset = row.offsets[check]
+  numbers = candidates(row, check, deliveries)
+  sure = numbers.find_where(number => deliveries[number].applies(row))
+  possible = if sure is some(at) { numbers[..at + 1] } else { numbers[..] }
+  var aims = possible.filter_map(number => deliveries[number].aims[check])
+  if sure is none { aims.push(Aim {}) }
+  if aims.all(aim => aim.accepts(offset)) { return none }
+
+  if numbers.is_empty() {
+    return "({aims[0].text(check)}): {model_outcome(row, check, saved)}"
+  }
+
+  if sure == 0 {
+    return "(D{numbers[0]} {aims[0].text(check)}): "
+      + if deliveries[numbers[0]].is_waivable {
+        model_outcome(row, check, saved)
+      } else {
+        "to fix, no waiver allowed\n"
+      }
+  }
+
+  var text = "(target unknown): to fix\n"
+  for number in possible {
+    for rule in deliveries[number].rules() {
+      (none, lacking) = rule.test(row) else continue
+      text += "    note: profile D{number} can't decide `{rule.text()}`: {lacking}\n"
+    }
+  }
+
+  text
+}
+
+// Returns what follows the status on the program's line.
+fn model_under(row: Row, deliveries: [Delivery]) -> Text {
+  var named = List<Text>()
+  for number, delivery in deliveries {
+    is_first = [0, 1, 2].any(check => candidates(row, check, deliveries).first() == number)
+    if is_first and delivery.applies(row) { named.push("D{number}") }
+  }
+
+  if named.is_empty() { "" } else { " under {named.join(", ")}" }
+}
+
+fn model(rows: [Row], saved: [Saved], deliveries: [Delivery] = []) -> CommandResult {
   var stdout = "", passed = 0, waived = 0, to_fix = 0
   for number, row in rows {
     var lines = ""
@@ -706,21 +785,21 @@ fn model(rows: [Row], saved: [Saved]) -> CommandResult {
         continue
       }
 
-      if offset.abs() <= 2 { continue }
-      target = target_tenths[check]
-      lines += "  {check_names[check]} {tenths(target + offset)} {units[check]} "
-      lines += "(target {tenths(target)} +/- 0.2): {model_outcome(row, check, saved)}"
+      failure = model_failure(row, check, saved, deliveries) else continue
+      level = tenths(target_tenths[check] + offset)
+      lines += "  {check_names[check]} {level} {units[check]} {failure}"
     }
 
+    under = model_under(row, deliveries)
     if lines.is_empty() {
       passed += 1
-      stdout += "P{number}: PASS\n"
+      stdout += "P{number}: PASS{under}\n"
     } else if lines.contains("to fix") {
       to_fix += 1
-      stdout += "P{number}: FIX\n{lines}"
+      stdout += "P{number}: FIX{under}\n{lines}"
     } else {
       waived += 1
-      stdout += "P{number}: WAIVED\n{lines}"
+      stdout += "P{number}: WAIVED{under}\n{lines}"
     }
   }
 
@@ -767,6 +846,29 @@ fn waivers_file(saved: [Saved]) -> Text {
   "[{entries.join(",")}]"
 }
 
+fn profiles_file(deliveries: [Delivery]) -> Text {
+  var entries = List<Text>()
+  for number, delivery in deliveries {
+    var targets = List<Text>()
+    for check, name in check_names {
+      aim = delivery.aims[check] else continue
+      members = [
+        "\"target\":{tenths(target_tenths[check] + aim.shift)}",
+        "\"tolerance\":{tenths(aim.tolerance)}",
+        "\"is_ceiling\":{aim.is_ceiling}",
+      ]
+
+      targets.push("\"{name}\":\{{members.join(",")}}")
+    }
+
+    if targets.is_empty() { continue }
+    conditions = delivery.rules().map(rule => rule.text())
+    entries.push(profile("D{number}", conditions, targets, delivery.is_waivable))
+  }
+
+  "[{entries.join(",")}]"
+}
+
 const model_targets = `
   {
     "integrated_loudness": {"target": -23.0, "tolerance": 0.2},
@@ -784,6 +886,21 @@ test "the report and the exit code match the model" (drawn: List<Row>, saved: Li
     write_file("waivers.json", waivers_file(saved))
     write_file("targets.json", model_targets)
     expect run_command(arguments) == model(rows, saved)
+  })
+}
+
+test "with profiles, they match it too" (
+  drawn: List<Row>,
+  saved: List<Saved>,
+  deliveries: List<Delivery>,
+) with scenarios {
+  rows = each(drawn, drawn.map(row => row.measured()))
+  scenarios.run(main, autostart: false, () => {
+    write_file("log.csv", log_file(rows))
+    write_file("waivers.json", waivers_file(saved))
+    write_file("targets.json", model_targets)
+    write_file("profiles.json", profiles_file(deliveries))
+    expect run_command("{arguments} --profiles profiles.json") == model(rows, saved, deliveries)
   })
 }
 
@@ -813,6 +930,36 @@ test "leaving a field blank never earns a waiver" (drawn: Row, saved: List<Saved
   for at, failure in verdicts.judge(programs[1], targets, in_force).failures {
     :waived(ids) = failure.outcome else continue
     expect known[at].outcome is :waived(earned) and ids.all(id => earned.has(id))
+  }
+}
+
+test "a blank or garbled field never gets a check passed or waived under the wrong target" (
+  drawn: Row,
+  saved: List<Saved>,
+  deliveries: List<Delivery>,
+) {
+  row = drawn.measured()
+  damaged = [
+    Row { ..row, genre: :blank },
+    Row { ..row, year: :blank },
+    Row { ..row, year: :garbled },
+  ] + Column.all.map(column => row.without(column))
+
+  targets = Standards {
+    house: checks.read_targets(model_targets),
+    profiles: profiles.read(profiles_file(deliveries)),
+  }
+
+  in_force = waivers.read(waivers_file(saved))
+  programs = log.read(log_file([row] + damaged))
+  known = verdicts.judge(programs[0], targets, in_force).failures
+  for program in programs[1..] {
+    failures = verdicts.judge(program, targets, in_force).failures
+    expect known.all(real => failures.any(failure => failure.check == real.check))
+    for failure in failures {
+      if failure.outcome is :to_fix(_) | :no_waiver_allowed { continue }
+      expect known.any(real => real.check == failure.check and real.target == failure.target)
+    }
   }
 }
 
