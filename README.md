@@ -1,8 +1,8 @@
 # loudness-waivers
 
-Checks each program in a loudness measurement log against the house targets, applies the saved
-waivers, and prints a verdict. Each failing check is either waived, with the waiver cited, or left to
-fix.
+Checks each program in a loudness measurement log against the house targets, or its delivery's own,
+applies the saved waivers, and prints a verdict. Each failing check is either waived, with the waiver
+cited, or left to fix.
 
     stet release -o out/loudness-waivers
     out/loudness-waivers example/log.csv example/waivers.json --targets example/targets.json
@@ -36,7 +36,7 @@ silent: FIX
 ```
 
 ## The files
-All three are UTF-8, and example/ has one of each.
+They're all UTF-8, and example/ has samples of each.
 
 - **The log** is CSV with a header. It needs the columns `program`, `integrated_loudness`,
   `true_peak` and `loudness_range`, with measurements such as -23.4. Add any others that your
@@ -47,6 +47,53 @@ All three are UTF-8, and example/ has one of each.
   numbers are only a sample.
 - **The waivers** each have an `id`, the `checks` that they cover, and `conditions`, all of which have
   to match. An id can't have a comma, since commas separate the waivers in a citation.
+- **The profiles** are optional, and are described next.
+
+## Profiles
+If one log mixes deliveries that have different targets, list those in a file of profiles.
+
+    out/loudness-waivers example/deliveries.csv example/waivers.json \
+      --targets example/targets.json --profiles example/profiles.json
+
+```
+evening-news: PASS
+trailer: PASS under ADVERT, STREAM
+harbor-web: WAIVED under STREAM
+  integrated_loudness -18.0 LUFS (STREAM target -16.0 +/- 1.0): waived by ARCHIVE-7
+harbor-us: FIX under US
+  integrated_loudness -27.0 LUFS (US target -24.0 +/- 2.0): to fix, no waiver allowed
+unlabeled: FIX
+  integrated_loudness -23.0 LUFS (target unknown): to fix
+    note: profile STREAM can't decide `delivery = 'streaming'`: delivery is missing
+    note: profile US can't decide `delivery = 'us'`: delivery is missing
+5 programs: 2 passed, 1 waived, 2 to fix
+```
+
+The file is a JSON list of profiles like this:
+
+    {"id": "US", "conditions": ["delivery = 'us'"], "is_waivable": false,
+     "targets": {"integrated_loudness": {"target": -24.0, "tolerance": 2.0}}}
+
+- The `id` and the `conditions` follow a waiver's rules, except that a condition can't read one of the
+  three measurements. A profile may have the same id as a waiver.
+- `targets` gives one to three checks a target, written as in the targets file. It inherits nothing,
+  so **a ceiling needs its own `"is_ceiling": true`.**
+- With `"is_waivable": false`, no waiver applies to a failure against this profile's targets. The
+  program's other checks keep their waivers.
+
+A profile *applies* to a program if all of its conditions are met, is *ruled out* if any is unmet, and
+otherwise is *open*. Each check takes the first profile in the file that gives it a target and isn't
+ruled out, so put the narrowest profiles first.
+
+| That profile | The check's target |
+|-|-|
+| There's none | the house's |
+| It applies | the profile's. The program's line names it, even if the check passes |
+| It's open | unknown |
+
+A check whose target is unknown passes only if it's within every possible target. Those are the open
+profiles' up to the first that applies, and then that one's, or the house's if none applies. Otherwise
+it's one failure, which can't be waived, and its notes name the fields to fill in.
 
 ## Conditions
 A condition compares a column of the log with a value. The value decides how the cell is read.
@@ -60,12 +107,12 @@ A condition compares a column of the log with a value. The value decides how the
 | A time | `aired > 2027-06-30T18:00:00Z` | an instant, so a cell with only a date decides nothing |
 | True or false | `live`, `not live` | the cell is true or false, in either case |
 
-The comparisons are `=`, `!=`, `<`, `<=`, `>` and `>=`. The last four don't take text, so a waivers
+The comparisons are `=`, `!=`, `<`, `<=`, `>` and `>=`. The last four don't take text, so a
 file that has `true_peak > "-1.0"` is refused. Join comparisons with `and`, `or`, `not` and
 parentheses. Put a column's name in backticks unless it's a plain word. The spaces around a cell are
 dropped, so a condition such as `genre != 'news '` is refused. If a condition depends on a field
-that's missing, or that can't be read as its kind of value, that waiver doesn't apply, and a note
-names the field.
+that's missing, or that can't be read as its kind of value, that waiver or profile doesn't apply,
+and a note names the field.
 
 **Careful with `!=`.** A cell is missing only if it's blank, and `=`, `!=` and `in` keep case. So
 `genre != "news"` is met by `News`, `n/a` and `-`. List the values that you want instead, as in

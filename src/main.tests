@@ -5,6 +5,8 @@ import ./formulas { Cells, Column, Formula }
 const example_log: Str = embed "../example/log.csv"
 const example_waivers: Str = embed "../example/waivers.json"
 const example_targets: Str = embed "../example/targets.json"
+const example_deliveries: Str = embed "../example/deliveries.csv"
+const example_profiles: Str = embed "../example/profiles.json"
 const arguments = "log.csv waivers.json --targets targets.json"
 
 fn with_example(scene: fn()) {
@@ -582,6 +584,30 @@ test "an empty list of profiles changes nothing, and a missing file is refused" 
   })
 }
 
+test "the example of profiles gives the report that README.md shows" with scenarios {
+  stdout = """
+    evening-news: PASS
+    trailer: PASS under ADVERT, STREAM
+    harbor-web: WAIVED under STREAM
+      integrated_loudness -18.0 LUFS (STREAM target -16.0 +/- 1.0): waived by ARCHIVE-7
+    harbor-us: FIX under US
+      integrated_loudness -27.0 LUFS (US target -24.0 +/- 2.0): to fix, no waiver allowed
+    unlabeled: FIX
+      integrated_loudness -23.0 LUFS (target unknown): to fix
+        note: profile STREAM can't decide `delivery = 'streaming'`: delivery is missing
+        note: profile US can't decide `delivery = 'us'`: delivery is missing
+    5 programs: 2 passed, 1 waived, 2 to fix
+
+    """
+
+  with_example(() => {
+    write_file("log.csv", example_deliveries)
+    write_file("profiles.json", example_profiles)
+    expect run_command("{arguments} --profiles profiles.json")
+      == CommandResult { exit_code: 1, stdout }
+  })
+}
+
 // ## A model of the spec, which calls none of the program's code
 
 type Genre = music | sport | blank
@@ -998,7 +1024,7 @@ test "a citation reads back as just the waivers that it cites" (
 
 // ## Damaged files
 
-type InputFile = log | waivers | targets
+type InputFile = log | waivers | targets | profiles
 
 // Changes one byte of an example file, or cuts the file off there.
 test "a damaged file gets a whole report or none" (file: InputFile, position: u16, new_byte: u8?)
@@ -1007,19 +1033,22 @@ test "a damaged file gets a whole report or none" (file: InputFile, position: u1
     :log => ("log.csv", example_log)
     :waivers => ("waivers.json", example_waivers)
     :targets => ("targets.json", example_targets)
+    :profiles => ("profiles.json", example_profiles)
   }
 
+  option = if file is :profiles { " --profiles {name}" } else { "" }
   var contents = copy text.bytes
   at = Int(position) % contents.size
   if new_byte is some(byte) { contents[at] = byte } else { contents.truncate(at) }
   with_example(() => {
     write_file(name, contents)
-    outcome = run_command(arguments)
+    outcome = run_command("{arguments}{option}")
     if outcome.exit_code == 2 {
       expect outcome.stdout == "" and outcome.stderr.starts_with("loudness-waivers: {name}: ")
     } else {
       expect outcome.stderr == "" and outcome.stdout.ends_with(" to fix\n")
-      expect outcome.exit_code == if outcome.stdout.contains(": FIX\n") { 1 } else { 0 }
+      has_fix = outcome.stdout.contains(": FIX\n") or outcome.stdout.contains(": FIX under ")
+      expect outcome.exit_code == if has_fix { 1 } else { 0 }
     }
   })
 }
