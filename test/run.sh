@@ -1,6 +1,6 @@
 #!/bin/sh
-# Runs the built program, $PROGRAM, on a large log, on huge conditions, and with output
-# that can't be written.
+# Runs the built program, $PROGRAM, on a large log, with and without profiles, on huge conditions,
+# and with output that can't be written.
 set -eu
 
 expect_exit() {
@@ -62,6 +62,35 @@ awk '
 
 expect_exit 1 "$PROGRAM" faulty.csv waivers.json --targets targets.json > out
 cmp expected_faulty out
+
+# Series 25 to 74 each have a profile, which the odd ones meet. No waiver applies from series 40 on.
+awk 'BEGIN {
+  print "["
+  for (i = 25; i < 75; i++) {
+    printf "%s{\"id\": \"D%d\", \"conditions\": [\"series = %d\"], ", (i > 25 ? "," : ""), i, i
+    printf "\"is_waivable\": %s, \"targets\": ", (i < 40 ? "true" : "false")
+    printf "{\"integrated_loudness\": {\"target\": -26.0, \"tolerance\": %d}}}\n", i % 2
+  }
+  print "]"
+}' > profiles.json
+
+awk 'BEGIN {
+  for (i = 0; i < 100000; i++) {
+    series = i % 100
+    has_profile = series >= 25 && series < 75
+    under = has_profile ? " under D" series : ""
+    target = has_profile ? "D" series " target -26.0 +/- 0.0" : "target -23.0 +/- 0.5"
+    failure = "  integrated_loudness -25.0 LUFS (" target ")"
+    if (has_profile && series % 2) printf "P%d: PASS%s\n", i, under
+    else if (series < 40) printf "P%d: WAIVED%s\n%s: waived by W%d\n", i, under, failure, series
+    else if (has_profile) printf "P%d: FIX%s\n%s: to fix, no waiver allowed\n", i, under, failure
+    else printf "P%d: FIX\n%s: to fix\n", i, failure
+  }
+  print "100,000 programs: 25,000 passed, 32,000 waived, 43,000 to fix"
+}' > expected_under
+
+expect_exit 1 "$PROGRAM" log.csv waivers.json --targets targets.json --profiles profiles.json > out
+cmp expected_under out
 
 # A report that was lost mustn't look like a clean one.
 head -n 2 log.csv > one.csv
