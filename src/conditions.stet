@@ -475,3 +475,21 @@ proof fn clause_stays_known(clause: Clause, truth: Bool, fields: Fields, other: 
     }
   }
 }
+
+pub proof fn is_never_both(condition: Condition, fields: Fields) {
+  claim not (condition.is_known(true, fields) and condition.is_known(false, fields))
+
+  clause_is_never_both(condition.clause, fields)
+}
+
+proof fn clause_is_never_both(clause: Clause, fields: Fields) {
+  claim not (clause.is_known(true, fields) and clause.is_known(false, fields))
+
+  if clause is :all_of(parts) | :any_of(parts) | :none_of(parts) {
+    prove every part in parts {
+      not (part.is_known(true, fields) and part.is_known(false, fields))
+    } by {
+      clause_is_never_both(part, fields)
+    }
+  }
+}

@@ -1,5 +1,6 @@
 // Chooses the target for each of a program's checks, from the house's and the profiles'.
 import ./checks { Check, Level, Target, Targets, is_within }
+import ./conditions
 import ./log { Fields }
 import ./profiles { Profile }
 
@@ -61,6 +62,8 @@ pub fn Standards.allows(self, level: Level, check: Check, fields: Fields) -> Boo
 
 // Returns the open profiles that leave the check's target unknown, in the order of the file.
 pub fn Standards.open_profiles(self, check: Check, fields: Fields) -> List<read Profile> {
+  claim identical(result.map(profile => copy profile), @in_question(check, fields))
+
   var open = List<read Profile>()
   for profile in @profiles {
     match standing(profile, check, fields) {
@@ -75,6 +78,8 @@ pub fn Standards.open_profiles(self, check: Check, fields: Fields) -> List<read 
 
 // Returns the profiles' ids that are among these, each once.
 pub fn Standards.in_file_order(self, ids: [Text]) -> List<Text> {
+  claim result == @profiles.filter(profile => ids.has(profile.id)).map(profile => profile.id)
+
   @profiles.filter_map(profile => if ids.has(profile.id) { copy profile.id } else { none })
 }
 
@@ -107,15 +112,80 @@ pub spec fn Standards.choice(self, check: Check, fields: Fields) -> Choice {
   }
 }
 
+// The open profiles that give the check a target, ahead of the first that settles it.
+pub spec fn Standards.in_question(self, check: Check, fields: Fields) -> List<Profile> {
+  end = @profiles.find_where(profile => settles(profile, check, fields)) else @profiles.size
+  @profiles[..end].filter(profile => is_open(profile, check, fields))
+}
+
 // Whether no profile ahead of this position settles the check. The house comes after them all.
 spec fn Standards.reaches(self, position: Int, check: Check, fields: Fields) -> Bool {
   every at, profile in @profiles { at >= position or not settles(profile, check, fields) }
 }
 
+// Whether the profile at this position could be the one that gives the check its target.
+pub spec fn Standards.is_possible(self, at: Int, check: Check, fields: Fields) -> Bool {
+  @profiles.get(at) is some(profile)
+    and is_candidate(profile, check, fields)
+    and @reaches(at, check, fields)
+}
+
 pub spec fn Standards.is_within_all(self, level: Level, check: Check, fields: Fields) -> Bool {
   (every at, profile in @profiles {
-    if is_candidate(profile, check, fields) and @reaches(at, check, fields) {
+    if @is_possible(at, check, fields) {
       profile.targets.of(check) is some(target) and is_within(level, target)
     }
   }) and if @reaches(@profiles.size, check, fields) { is_within(level, @house.of(check)) }
+}
+
+// A known target is the only one that counts.
+pub proof fn a_known_target_decides(
+  standards: Standards,
+  level: Level,
+  check: Check,
+  fields: Fields,
+) {
+  claim if standards.choice(check, fields) is :house(target) | :profile(_, target, _) {
+    standards.is_within_all(level, check, fields) == is_within(level, target)
+  }
+}
+
+// Whether `other` has each cell of `fields` that a profile can read.
+pub spec fn Standards.only_gaps_differ(self, fields: Fields, other: Fields) -> Bool {
+  every profile in @profiles {
+    every condition in profile.conditions { condition.only_gaps_differ(fields, other) }
+  }
+}
+
+// Filling a row's gaps can only narrow the possible targets, and never changes a known one.
+pub proof fn gaps_choose_nothing(
+  standards: Standards,
+  check: Check,
+  fields: Fields,
+  other: Fields,
+) {
+  require standards.only_gaps_differ(fields, other)
+
+  claim standards.choice(check, fields) is :unknown
+    or standards.choice(check, other) == standards.choice(check, fields)
+  claim every level: Level {
+    if standards.is_within_all(level, check, fields) {
+      standards.is_within_all(level, check, other)
+    }
+  }
+
+  prove every profile in standards.profiles {
+    (if settles(profile, check, fields) { settles(profile, check, other) })
+      and (if is_candidate(profile, check, other) { is_candidate(profile, check, fields) })
+  } by {
+    prove every condition in profile.conditions {
+      (if condition.is_known(true, fields) {
+        condition.is_known(true, other) and not condition.is_known(false, other)
+      }) and (if condition.is_known(false, fields) { condition.is_known(false, other) })
+    } by {
+      conditions.gaps_decide_nothing(condition, true, fields, other)
+      conditions.gaps_decide_nothing(condition, false, fields, other)
+      conditions.is_never_both(condition, other)
+    }
+  }
 }

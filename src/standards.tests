@@ -1,5 +1,3 @@
-import ./conditions
-
 const house_target = Target { target: -23.0, tolerance: 0.5 }
 
 const house = Targets {

@@ -2,6 +2,7 @@
 import ./checks { Check, Level, Measurement }
 import ./conditions { Condition, Gap }
 import ./log { Fields, Program }
+import ./profiles { Profile }
 import ./standards { Choice, Standards }
 import ./waivers { Waiver, has_unique_ids }
 
@@ -30,17 +31,13 @@ pub fn judge(program: Program, targets: Standards, waivers: [Waiver]) -> Verdict
   claim every failure in result.failures {
     failure.measured == program.measurements.of(failure.check)
       and failure.target == targets.choice(failure.check, program.fields)
-      and if not is_measured(failure.check, program) {
-        failure.outcome is :to_fix([])
-      } else {
-        match failure.target {
-          :house(_) | :profile(_, _, true) =>
-            is_fair(failure.outcome, failure.check, program.fields, waivers)
-          :profile(_, _, false) => failure.outcome is :no_waiver_allowed
-          :unknown => failure.outcome is :to_fix(_)
-        }
-      }
+      and is_due(failure.outcome, failure.check, program, targets, waivers)
   }
+
+  claim result.profiles
+    == targets.profiles
+      .filter(profile => is_under(profile.id, program, targets))
+      .map(profile => profile.id)
 
   // Only a program with nothing left to fix escapes the mark FIX, and each of those does.
   claim (result.status() is not :fix) == is_cleared(program, targets, waivers)
@@ -50,35 +47,48 @@ pub fn judge(program: Program, targets: Standards, waivers: [Waiver]) -> Verdict
     measured = program.measurements.of(check)
     target = targets.choose(check, program.fields)
     if target is :profile(id, _, _) { chosen.push(id) }
-    outcome: Outcome = match measured {
-      :level(level) => weigh(level, target, check, program.fields, targets, waivers) else continue
-      :missing | :unreadable(_) => :to_fix([])
-    }
-
+    outcome = weigh(check, target, program, targets, waivers) else continue
     failures.push(Failure { check, measured, target, outcome })
   }
 
   Verdict { program: program.id, profiles: targets.in_file_order(chosen), failures }
 }
 
-// Returns none if the level passes.
+// Returns none if the check passes.
 fn weigh(
-  level: Level,
-  chosen: Choice,
   check: Check,
-  fields: Fields,
+  chosen: Choice,
+  program: Program,
   targets: Standards,
   waivers: [Waiver],
 ) -> Outcome? {
+  proved require chosen == targets.choice(check, program.fields)
+  claim (result is none) == passes(check, program, targets)
+  claim if result is some(outcome) { is_due(outcome, check, program, targets, waivers) }
+
+  :level(level) = program.measurements.of(check) else return :to_fix([])
   match chosen {
     :house(target) | :profile(_, target, _) if target.allows(level) => none
-    :house(_) | :profile(_, _, true) => decide(check, fields, waivers)
+    :house(_) | :profile(_, _, true) => decide(check, program.fields, waivers)
     :profile(_, _, false) => :no_waiver_allowed
-    :unknown if targets.allows(level, check, fields) => none
-    :unknown => :to_fix(
-      targets.open_profiles(check, fields)
-        .flat_map(profile => notes_on(profile.id, profile.conditions, fields))
-    )
+    :unknown if targets.allows(level, check, program.fields) => none
+    :unknown => :to_fix(notes_on_profiles(check, program.fields, targets))
+  }
+}
+
+spec fn is_due(
+  outcome: Outcome,
+  check: Check,
+  program: Program,
+  targets: Standards,
+  waivers: [Waiver],
+) -> Bool {
+  if not is_measured(check, program) { return outcome is :to_fix([]) }
+  match targets.choice(check, program.fields) {
+    :house(_) | :profile(_, _, true) => is_fair(outcome, check, program.fields, waivers)
+    :profile(_, _, false) => outcome is :no_waiver_allowed
+    :unknown => outcome is :to_fix(notes)
+      and are_notes_on(notes, targets.in_question(check, program.fields), program.fields)
   }
 }
 
@@ -95,6 +105,12 @@ spec fn passes(check: Check, program: Program, targets: Standards) -> Bool {
 
 spec fn is_measured(check: Check, program: Program) -> Bool {
   program.measurements.of(check) is :level(_)
+}
+
+spec fn is_under(id: Text, program: Program, targets: Standards) -> Bool {
+  any check: Check {
+    targets.choice(check, program.fields) is :profile(chosen, _, _) and chosen == id
+  }
 }
 
 spec fn may_be_waived(check: Check, program: Program, targets: Standards) -> Bool {
@@ -129,6 +145,15 @@ spec fn is_fair(outcome: Outcome, check: Check, fields: Fields, waivers: [Waiver
       }
     :no_waiver_allowed => false
   }
+}
+
+// One note for each undecided condition of these profiles, in order, and no others.
+spec fn are_notes_on(notes: [Note], open: [Profile], fields: Fields) -> Bool {
+  notes.map(note => (note.id, note.condition))
+      == open.flat_map(profile => undecided(profile.id, profile.conditions, fields))
+    and every note in notes {
+      any profile in open { names_gaps(note, profile.id, profile.conditions, fields) }
+    }
 }
 
 spec fn earned(check: Check, fields: Fields, waivers: [Waiver]) -> List<Text> {
@@ -176,6 +201,17 @@ fn applies(waiver: Waiver, check: Check, fields: Fields) -> Bool {
   claim result == entitles(waiver, check, fields)
 
   waiver.checks.has(check) and waiver.conditions.all(condition => condition.answer(fields) is :met)
+}
+
+fn notes_on_profiles(check: Check, fields: Fields, targets: Standards) -> List<Note> {
+  claim are_notes_on(result, targets.in_question(check, fields), fields)
+
+  var notes = List<Note>()
+  for profile in targets.open_profiles(check, fields) {
+    notes += notes_on(profile.id, profile.conditions, fields)
+  }
+
+  notes
 }
 
 fn notes_on(id: Str, conditions: [Condition], fields: Fields) -> List<Note> {
@@ -273,6 +309,52 @@ pub proof fn gaps_earn_no_waiver(
 // Whether `other` has each cell of `fields` that this waiver can read.
 spec fn only_gaps_differ(waiver: Waiver, fields: Fields, other: Fields) -> Bool {
   every condition in waiver.conditions { condition.only_gaps_differ(fields, other) }
+}
+
+// The harm to avoid: a program gets through under the wrong target because its row is blank or
+// garbled. So with those cells corrected, a check that passed still does, and a waived one has the
+// same target.
+pub proof fn gaps_earn_no_target(
+  program: Program,
+  targets: Standards,
+  waivers: [Waiver],
+  corrected: Program,
+  check: Check,
+) {
+  require corrected.measurements.of(check) == program.measurements.of(check)
+  require targets.only_gaps_differ(program.fields, corrected.fields)
+
+  claim if judge(program, targets, waivers) returns given
+      and judge(corrected, targets, waivers) returns real {
+    (if real.failures.any(failure => failure.check == check) {
+      given.failures.any(failure => failure.check == check)
+    })
+      and every failure in given.failures {
+        if failure.check == check and failure.outcome is :waived(_) {
+          any same in real.failures { same.check == check and same.target == failure.target }
+        }
+      }
+  }
+
+  standards.gaps_choose_nothing(targets, check, program.fields, corrected.fields)
+  if program.measurements.of(check) is :level(level) {
+    standards.a_known_target_decides(targets, level, check, program.fields)
+    standards.a_known_target_decides(targets, level, check, corrected.fields)
+  }
+}
+
+// The harm to avoid: a delivery that allows no exceptions gets one, whether it's known to be that
+// delivery or only may be.
+pub proof fn no_ban_is_waived(program: Program, targets: Standards, waivers: [Waiver], at: Size) {
+  require at < targets.profiles.size and not targets.profiles[at].is_waivable
+
+  claim if judge(program, targets, waivers) returns verdict {
+    every failure in verdict.failures {
+      if targets.is_possible(at, failure.check, program.fields) {
+        failure.outcome is not :waived(_) and verdict.status() is :fix
+      }
+    }
+  }
 }
 
 // A citation leads to one waiver, and is made once, since `waivers.read` refuses a repeated id.
