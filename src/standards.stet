@@ -13,8 +13,8 @@ type Standing = applies(Target) | open(Target) | ruled_out
 
 fn standing(profile: Profile, check: Check, fields: Fields) -> Standing {
   claim match result {
-    :applies(target) => profile.targets.of(check) == target and settles(profile, check, fields)
-    :open(target) => profile.targets.of(check) == target and is_open(profile, check, fields)
+    :applies(target) => target_in(profile, check) == target and settles(profile, check, fields)
+    :open(target) => target_in(profile, check) == target and is_open(profile, check, fields)
     :ruled_out => not is_candidate(profile, check, fields)
   }
 
@@ -85,9 +85,26 @@ pub fn Standards.in_file_order(self, ids: [Text]) -> List<Text> {
 
 // ## What it means to choose a target
 
+// These two don't call `of`, so that a check that's given another's target would fail a proof.
+spec fn Standards.house_target(self, check: Check) -> Target {
+  match check {
+    :integrated_loudness => @house.integrated_loudness
+    :true_peak => @house.true_peak
+    :loudness_range => @house.loudness_range
+  }
+}
+
+spec fn target_in(profile: Profile, check: Check) -> Target? {
+  match check {
+    :integrated_loudness => profile.targets.integrated_loudness
+    :true_peak => profile.targets.true_peak
+    :loudness_range => profile.targets.loudness_range
+  }
+}
+
 // Whether the profile gives the check a target, and isn't ruled out.
 spec fn is_candidate(profile: Profile, check: Check, fields: Fields) -> Bool {
-  profile.targets.of(check) is not none
+  target_in(profile, check) is not none
     and every condition in profile.conditions { not condition.is_known(false, fields) }
 }
 
@@ -103,9 +120,9 @@ spec fn is_open(profile: Profile, check: Check, fields: Fields) -> Bool {
 
 pub spec fn Standards.choice(self, check: Check, fields: Fields) -> Choice {
   at = @profiles.find_where(profile => is_candidate(profile, check, fields))
-    else return :house(@house.of(check))
+    else return :house(@house_target(check))
   first = @profiles[at]
-  if settles(first, check, fields) and first.targets.of(check) is some(target) {
+  if settles(first, check, fields) and target_in(first, check) is some(target) {
     :profile(first.id, target, first.is_waivable)
   } else {
     :unknown
@@ -133,9 +150,9 @@ pub spec fn Standards.is_possible(self, at: Int, check: Check, fields: Fields) -
 pub spec fn Standards.is_within_all(self, level: Level, check: Check, fields: Fields) -> Bool {
   (every at, profile in @profiles {
     if @is_possible(at, check, fields) {
-      profile.targets.of(check) is some(target) and is_within(level, target)
+      target_in(profile, check) is some(target) and is_within(level, target)
     }
-  }) and if @reaches(@profiles.size, check, fields) { is_within(level, @house.of(check)) }
+  }) and if @reaches(@profiles.size, check, fields) { is_within(level, @house_target(check)) }
 }
 
 // A known target is the only one that counts.
@@ -184,6 +201,8 @@ pub proof fn gaps_choose_nothing(
       }) and (if condition.is_known(false, fields) { condition.is_known(false, other) })
     } by {
       conditions.gaps_decide_nothing(condition, true, fields, other)
+
+      // A profile that's ruled out stays so, just as one that applies does.
       conditions.gaps_decide_nothing(condition, false, fields, other)
       conditions.is_never_both(condition, other)
     }

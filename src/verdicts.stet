@@ -1,5 +1,5 @@
 // Decides each program's verdict: which checks fail, and which of those failures are waived.
-import ./checks { Check, Level, Measurement }
+import ./checks { Check, Measurement }
 import ./conditions { Condition, Gap }
 import ./log { Fields, Program }
 import ./profiles { Profile }
