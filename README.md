@@ -129,6 +129,9 @@ These hold for every input, in any run that doesn't crash or run out of memory.
 - If the waivers are accepted, each has the id, the checks and all the conditions of its entry. No two
   have the same id. A condition keeps every comparison that was parsed, joined in the same way.
   None of them puts text in order.
+- If the profiles are accepted, each has the id, the targets, the `is_waivable` and all the conditions
+  of its entry. No two have the same id, each has a target, and no condition names a measurement's
+  column.
 
 **Conditions**
 - A comparison is decided exactly when its cell is there and can be read as its kind of value. A
@@ -141,11 +144,23 @@ These hold for every input, in any run that doesn't crash or run out of memory.
   here only if none of that waiver's comparisons can read it, and a comparison with text reads any
   cell, even `n/a` or a date.
 
+**Profiles**
+- Each check's target is the house's, a profile's or unknown, just as the table above says.
+- A verdict names just the profiles that give a check a known target, each once, in the order of the
+  file.
+- A missing or unreadable field never gets a check through under the wrong target. Whatever those cells
+  held, a check that passed would still pass, and a waived one would have the same target. A cell
+  counts as unreadable here only if none of the profiles' comparisons can read it.
+- A failure is never waived if a profile that isn't waivable gives it its target, or possibly does.
+
 **Verdicts**
 - A check passes exactly when it has a measurement that's within its own target's tolerance, bounds
-  included. A ceiling has no lower bound.
+  included, or within every possible target's if that's unknown. A ceiling has no lower bound.
 - Each failing check is in the verdict exactly once, and no passing check is.
 - A check with no usable measurement is a failure to fix, with no notes, whatever the waivers say.
+- So is a failure against a profile that isn't waivable.
+- A measured failure whose target is unknown is never waived. It has one note for each undecided
+  condition in its possible profiles, in order, and no other notes.
 - Any other failure is waived exactly when some waiver covers the check and has all of its conditions
   met. It cites all such waivers and no others, each once, in the order of the file.
 - If it isn't waived, it has one note for each undecided condition in the waivers that cover it, in
@@ -155,7 +170,8 @@ These hold for every input, in any run that doesn't crash or run out of memory.
 - A program is marked FIX exactly when it has a failure that isn't waived.
 
 **The command,** unless its arguments are refused or ask for help
-- It judges the log by the waivers and the targets just as they were read from the files named.
+- It judges the log by the waivers, the targets and any profiles just as they were read from the files
+  named.
 - If it exits with 0 or 1, it has printed one verdict for each program in the log, in order, then the
   summary, and nothing else. Each is the verdict that's described above.
 - That code is 0 exactly when every failure of every program is waived.
@@ -175,9 +191,12 @@ The proofs stop at these:
 - **The exit code** when the arguments are wrong or a pipe is closed.
 
 The tests draw conditions of every kind on rows with blank and garbled cells, and compare their
-answers, and whole runs, with a separate model of the spec. They also draw times, zones, unmeasured
-programs and waivers' ids, put stray spaces in conditions and blank rows in logs, damage the files, and
-run 100,000 programs and conditions of 100,000 parts or more through the built command.
+answers, and whole runs with and without profiles, with a separate model of the spec. They also draw
+times, zones, unmeasured programs and waivers' ids, put stray spaces in conditions and blank rows in
+logs, damage the files, and run 100,000 programs and conditions of 100,000 parts or more through the
+built command.
 
 The log is held in memory, at about 1 KB for a row like the example's. Each failure is tried against
 every waiver that covers it, so 100,000 failures and 1,000 such waivers take about 20 seconds.
+Each check is tried against the profiles in turn, so 100,000 programs and 1,000 profiles of three
+targets take about 30 seconds if they're ruled out, and longer if they're open.
