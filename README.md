@@ -107,12 +107,12 @@ A condition compares a column of the log with a value. The value decides how the
 | A time | `aired > 2027-06-30T18:00:00Z` | an instant, so a cell with only a date decides nothing |
 | True or false | `live`, `not live` | the cell is true or false, in either case |
 
-The comparisons are `=`, `!=`, `<`, `<=`, `>` and `>=`. The last four don't take text, so a
-file that has `true_peak > "-1.0"` is refused. Join comparisons with `and`, `or`, `not` and
-parentheses. Put a column's name in backticks unless it's a plain word. The spaces around a cell are
-dropped, so a condition such as `genre != 'news '` is refused. If a condition depends on a field
-that's missing, or that can't be read as its kind of value, that waiver or profile doesn't apply,
-and a note names the field.
+The comparisons are `=`, `!=`, `<`, `<=`, `>` and `>=`. The last four don't take text, so a file that
+has `true_peak > "-1.0"` is refused. Join comparisons with `and`, `or`, `not` and parentheses. Put a
+column's name in backticks unless it's a plain word. The spaces around a cell are dropped, so a
+condition such as `genre != 'news '` is refused. If a condition depends on a field that's missing, or
+that can't be read as its kind of value, that waiver or profile doesn't apply, and a note names the
+field.
 
 **Careful with `!=`.** A cell is missing only if it's blank, and `=`, `!=` and `in` keep case. So
 `genre != "news"` is met by `News`, `n/a` and `-`. List the values that you want instead, as in
