@@ -1,7 +1,9 @@
 # Notes
 
 ## Open questions
-None.
+- Should `--column true_peak=integrated_loudness` be refused, on a log that has no `true_peak`? It
+  makes one column serve two checks. No name fits two columns, and the ticket doesn't list it among
+  its refusals, so it's accepted. The same goes for any two of the four required names.
 
 ## Rules that must always hold
 1. A check passes exactly when the measurement is within its target's tolerance, bounds included.
@@ -23,7 +25,9 @@ None.
    unreadable field should have held, a check that passed would still pass, and a waived one would
    have the same target.
 10. A failure against a profile that isn't waivable, or against an unknown target, is never waived.
-11. A measurement never chooses a target.
+11. A measurement never chooses a target, under either of its column's names.
+12. A condition gets the same answer whichever of a column's two names it uses.
+13. One column is never taken for another: a name that would fit two columns refuses the run.
 
 ## Other rules
 - No targets are built in, so every run names a targets file.
@@ -34,6 +38,10 @@ None.
   the header, and columns with no name are skipped. Names and ids are case-sensitive.
 - A log is refused if two columns have the same name, a row isn't as long as the header, or a
   program's id is blank or repeated.
+- A HEADING in `--column` is looked for only in the log's header, and never among the other options'
+  NAMEs. So the options can't be chained, or swap two headings.
+- Two `--column` options are refused even if they're identical, or if one's NAME equals its HEADING.
+- A NAME that starts with a dash has to be joined to its option, as in `--column=-x=Notes`.
 - A condition reads a measurement's cell as it would any other. So -23.04 is a number there, though
   it isn't a usable measurement.
 - A condition's column that the log doesn't have is a missing field, and not an error.
@@ -43,7 +51,8 @@ None.
   and has no note.
 - An undecided condition gets its note even if another condition of that waiver isn't met.
 - Notes follow the order of the waivers and their conditions. A note names every field of its
-  condition that's missing or unreadable, even one in a part that's already settled.
+  condition that's missing or unreadable, even one in a part that's already settled. If the condition
+  uses both of a column's names, so does the note.
 - A note says that a cell "isn't a time" if it was compared with a time, and "isn't a date or a time"
   if with a date. A condition that can do neither with one cell says both.
 - A time that its zone moves out of the years 0 to 9999, such as 9999-12-31T23:00:00-05:00, can be
@@ -57,7 +66,7 @@ None.
   around a text. The text after `contains` may have spaces at either end, and `starts_with`'s at its
   end.
 - A profile's id and conditions are refused just as a waiver's are, so it needs at least one condition.
-  One that names a measurement's column is refused even in a part that can't matter.
+  One that names a measurement's column, by either name, is refused even in a part that can't matter.
 - A profile whose `targets` is left out, null or empty is refused by its id. A null in place of one
   check's target, or of `is_waivable`, is refused too.
 - A profile that's ruled out gets no note, even if another of its conditions is undecided.
