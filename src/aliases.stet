@@ -1,0 +1,50 @@
+// The second names that `--column NAME=HEADING` gives to the log's columns.
+import unicode
+
+pub type Aliases { pub readonly names_by_heading: Map<Text, Text> }
+  claim every heading, name in @names_by_heading { heading != "" and name != "" }
+  claim every heading, name in @names_by_heading {
+    every other, other_name in @names_by_heading { other == heading or other_name != name }
+  }
+
+pub const no_aliases = Aliases { names_by_heading: Map() }
+
+pub type InvalidAlias = blank_side | repeated_name(name: Text) | repeated_heading(heading: Text)
+
+pub InvalidAlias is Shown {
+  fn text(self) -> Text {
+    match self {
+      :blank_side => "--column takes NAME=HEADING, and neither side can be blank"
+      :repeated_name(name) => "--column has the name {name} twice"
+      :repeated_heading(heading) => "--column has the heading {heading} twice"
+    }
+  }
+}
+
+// Each option is a name and then a heading, as they were typed.
+pub fn read(options: [(Text, Text)]) -> Aliases {
+  // No option is lost or overridden by another, and none is made up.
+  claim if succeeds { result.are_from(options) }
+
+  var names_by_heading = Map<Text, Text>(), names = Set<Text>()
+  for option in options {
+    (name, heading) = (unicode.trim(option.0), unicode.trim(option.1))
+    if name.is_empty() or heading.is_empty() { fail InvalidAlias.blank_side }
+    if names.has(name) { fail InvalidAlias.repeated_name(name) }
+    if names_by_heading.has(heading) { fail InvalidAlias.repeated_heading(heading) }
+
+    names.add(name)
+    names_by_heading[heading] = name
+  }
+
+  Aliases { names_by_heading }
+}
+
+// Whether it has just these options, without their spaces. Their order plays no part.
+pub spec fn Aliases.are_from(self, options: [(Text, Text)]) -> Bool {
+  every heading: Text, name: Text {
+    (@names_by_heading.get(heading) == name) == any option in options {
+      unicode.trim(option.0) == name and unicode.trim(option.1) == heading
+    }
+  }
+}
