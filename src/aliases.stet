@@ -40,6 +40,11 @@ pub fn read(options: [(Text, Text)]) -> Aliases {
   Aliases { names_by_heading }
 }
 
+// Whether the column with this heading goes by this name.
+pub spec fn Aliases.fits(self, name: Text, heading: Text) -> Bool {
+  heading != "" and (name == heading or @names_by_heading.get(heading) == name)
+}
+
 // Whether it has just these options, without their spaces. Their order plays no part.
 pub spec fn Aliases.are_from(self, options: [(Text, Text)]) -> Bool {
   every heading: Text, name: Text {

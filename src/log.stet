@@ -1,23 +1,34 @@
 // Reads the measurement log, which is CSV with a header and one row for each program.
 import csv
 import unicode
+import ./aliases { Aliases, no_aliases }
 import ./checks { Check, Level, Measurement, Measurements }
 
 const id_column = "program"
 
-// A program's cells by column name, including its id and measurements. Blank cells are left out.
+// A program's cells by column name, including its id and measurements. Blank cells are left out. If
+// a column has two names, its cell is under both.
 pub type Fields = Map<Text, Text>
 
 pub data Program { id: Text, measurements: Measurements, fields: Fields }
 
 pub data InvalidLog { line: Size, problem: Problem }
 
-pub type Problem = missing_column(name: Text) | blank_id | repeated_id(id: Text, first_line: Size)
+pub type Problem =
+  | missing_column(name: Text)
+  | missing_heading(name: Text, heading: Text)
+  | name_in_use(name: Text, heading: Text)
+  | blank_id
+  | repeated_id(id: Text, first_line: Size)
 
 pub InvalidLog is Shown {
   fn text(self) -> Text {
     reason = match @problem {
       :missing_column(name) => "there's no column named {name}"
+      :missing_heading(name, heading) =>
+        "--column {name}={heading}: there's no column headed {heading}"
+      :name_in_use(name, heading) =>
+        "--column {name}={heading}: another column is already headed {name}"
       :blank_id => "the {id_column} cell is blank"
       :repeated_id(id, first_line) => "program {id} is already on line {first_line}"
     }
@@ -27,8 +38,8 @@ pub InvalidLog is Shown {
 }
 
 // Returns every program in the order of the log, or fails at the first mistake.
-pub fn read(text: Str) -> List<Program> {
-  claim if succeeds { lists(text, result) }
+pub fn read(text: Str, aliases: Aliases = no_aliases) -> List<Program> {
+  claim if succeeds { lists(text, aliases, result) }
   claim if succeeds {
     every id: Text { result.count(program => program.id == id) <= 1 }
   }
@@ -44,7 +55,7 @@ pub fn read(text: Str) -> List<Program> {
     invariant if names.is_empty() {
       programs.is_empty() and filled(rows).size == 0
     } else {
-      are_header_and_rows(names, programs, filled(rows))
+      are_header_and_rows(names, aliases, programs, filled(rows))
     }
 
     invariant every id: Text {
@@ -58,12 +69,12 @@ pub fn read(text: Str) -> List<Program> {
 
     line = reader.line
     if names.is_empty() {
-      names = read_header(reader.row, line)
+      names = read_header(reader.row, aliases, line)
       continue
     }
 
     if reader.row.size != names.size { fail csv.ParseError { line, kind: :wrong_cell_count } }
-    program = read_program(fields_of(names, reader.row), line)
+    program = read_program(fields_of(names, aliases, reader.row), line)
     if lines_by_id.get(program.id) is some(first_line) {
       fail InvalidLog { line, problem: :repeated_id(program.id, first_line) }
     }
@@ -72,17 +83,21 @@ pub fn read(text: Str) -> List<Program> {
     programs.push(program)
   }
 
+  // A log with no header is refused as one whose header has no columns.
   if names.is_empty() {
+    check_aliases(aliases, Set(), 1)
     fail InvalidLog { line: 1, problem: :missing_column(id_column) }
   }
 
-  prove is_sheet_of(text, Sheet { rows, names }, programs)
+  prove is_sheet_of(text, Sheet { rows, names }, aliases, programs)
   programs
 }
 
-// Returns each column's name, which is empty if it has none.
-fn read_header(row: [Text], line: Size) -> List<Text> {
-  claim if succeeds { are_names(result, row) }
+// Returns each column's heading, which is empty if it has none.
+fn read_header(row: [Text], aliases: Aliases, line: Size) -> List<Text> {
+  claim if succeeds {
+    are_names(result, row) and gives_each_name_one_column(result, aliases)
+  }
 
   names = row.map(cell => Text(unicode.trim(cell)))
   var seen = Set<Text>()
@@ -97,25 +112,44 @@ fn read_header(row: [Text], line: Size) -> List<Text> {
     seen.add(name)
   }
 
-  require_column(names, id_column, line)
-  for check in Check.all { require_column(names, check.name, line) }
+  check_aliases(aliases, seen, line)
+  require_column(names, aliases, id_column, line)
+  for check in Check.all { require_column(names, aliases, check.name, line) }
   names
 }
 
-fn require_column(names: [Text], name: Str, line: Size) {
-  if not names.any(column => column == name) {
+fn check_aliases(aliases: Aliases, headings: Set<Text>, line: Size) {
+  claim succeeds == every heading, name in aliases.names_by_heading {
+    headings.has(heading) and (name == heading or not headings.has(name))
+  }
+
+  for heading, name in aliases.names_by_heading {
+    if not headings.has(heading) {
+      fail InvalidLog { line, problem: :missing_heading(name, heading) }
+    }
+
+    if name != heading and headings.has(name) {
+      fail InvalidLog { line, problem: :name_in_use(name, heading) }
+    }
+  }
+}
+
+fn require_column(names: [Text], aliases: Aliases, name: Str, line: Size) {
+  if not names.any(column => column == name or aliases.names_by_heading.get(column) == name) {
     fail InvalidLog { line, problem: :missing_column(name) }
   }
 }
 
-fn fields_of(columns: [Text], row: [Text]) -> Fields {
+fn fields_of(columns: [Text], aliases: Aliases, row: [Text]) -> Fields {
   require row.size == columns.size
-  claim are_cells(result, columns, row)
+  claim are_cells(result, columns, aliases, row)
 
   var fields = Fields()
   for at, column in columns {
     cell = unicode.trim(row[at])
-    if not column.is_empty() and not cell.is_empty() { fields[column] = cell }
+    if column.is_empty() or cell.is_empty() { continue }
+    fields[column] = cell
+    if aliases.names_by_heading.get(column) is some(name) { fields[name] = cell }
   }
 
   fields
@@ -151,13 +185,13 @@ spec data Sheet { rows: List<List<Text>>, names: List<Text> }
 
 // Whether the first row that isn't blank is the header, and there's one program for each of the
 // others that isn't, in order, and no more.
-pub spec fn lists(text: Str, programs: [Program]) -> Bool {
-  any sheet: Sheet { is_sheet_of(text, sheet, programs) }
+pub spec fn lists(text: Str, aliases: Aliases, programs: [Program]) -> Bool {
+  any sheet: Sheet { is_sheet_of(text, sheet, aliases, programs) }
 }
 
-spec fn is_sheet_of(text: Str, sheet: Sheet, programs: [Program]) -> Bool {
+spec fn is_sheet_of(text: Str, sheet: Sheet, aliases: Aliases, programs: [Program]) -> Bool {
   csv.has_same_cells(sheet.rows, cells_of(text))
-    and are_header_and_rows(sheet.names, programs, filled(sheet.rows))
+    and are_header_and_rows(sheet.names, aliases, programs, filled(sheet.rows))
 }
 
 spec fn cells_of(text: Str) -> List<List<List<u8>>> {
@@ -166,8 +200,27 @@ spec fn cells_of(text: Str) -> List<List<List<u8>>> {
 
 spec fn filled(rows: [List<Text>]) -> List<List<Text>> { rows.filter(row => not is_blank(row)) }
 
-spec fn are_header_and_rows(names: [Text], programs: [Program], rows: [List<Text>]) -> Bool {
-  rows.size > 0 and are_names(names, rows[0]) and are_rows(programs, names, rows[1..])
+spec fn are_header_and_rows(
+  names: [Text],
+  aliases: Aliases,
+  programs: [Program],
+  rows: [List<Text>],
+) -> Bool {
+  rows.size > 0
+    and are_names(names, rows[0])
+    and gives_each_name_one_column(names, aliases)
+    and are_rows(programs, names, aliases, rows[1..])
+}
+
+// Whether each alias has its column, and no name fits two.
+spec fn gives_each_name_one_column(headings: [Text], aliases: Aliases) -> Bool {
+  (every heading, _ in aliases.names_by_heading { headings.has(heading) }) and every name: Text {
+    every at, heading in headings {
+      every other_at, other in headings {
+        if aliases.fits(name, heading) and aliases.fits(name, other) { at == other_at }
+      }
+    }
+  }
 }
 
 // Whether the names are the header's cells without their spaces, and no two columns share one.
@@ -185,19 +238,24 @@ spec fn is_blank(row: [Text]) -> Bool {
   every cell in row { trimmed(cell) == "" }
 }
 
-spec fn are_rows(programs: [Program], names: [Text], rows: [List<Text>]) -> Bool {
+spec fn are_rows(programs: [Program], names: [Text], aliases: Aliases, rows: [List<Text>]) -> Bool {
   programs.size == rows.size and every at, program in programs {
-    are_cells(program.fields, names, rows[at]) and agrees_with_fields(program)
+    are_cells(program.fields, names, aliases, rows[at]) and agrees_with_fields(program)
   }
 }
 
-// Whether the fields are just the row's cells that aren't blank, each under its column's name.
-spec fn are_cells(fields: Fields, names: [Text], row: [Text]) -> Bool {
+// Whether the fields are just the row's cells that aren't blank, each under its column's names.
+spec fn are_cells(fields: Fields, names: [Text], aliases: Aliases, row: [Text]) -> Bool {
   names.size == row.size
     and (every field, cell in fields {
-      cell != "" and any at, name in names { name == field and trimmed(row[at]) == cell }
+      cell != ""
+        and any at, name in names { aliases.fits(field, name) and trimmed(row[at]) == cell }
     })
-    and every at, name in names { name == "" or trimmed(row[at]) == "" or fields.has(name) }
+    and every at, name in names {
+      every field: Text {
+        if aliases.fits(field, name) { trimmed(row[at]) == "" or fields.has(field) }
+      }
+    }
 }
 
 spec fn agrees_with_fields(program: Program) -> Bool {

@@ -67,6 +67,70 @@ test "a short or long row, or a repeated column, is refused" {
   expect read("genre ,{header}") fails csv.ParseError { kind: :duplicate_column, .. }
 }
 
+// ## Second names
+
+fn read_with(text: Str, options: [(Text, Text)]) -> List<Program> {
+  read(text, aliases.read(options))
+}
+
+test "a required column may be there under its second name alone" {
+  name: Text = each("program", "integrated_loudness", "true_peak", "loudness_range")
+  row = "A,-23,-2,7,news\n"
+  plain = read("{header}{row}")[0]
+  program = read_with("{header.replace(name, " Meter's ")}{row}", [(name, "Meter's")])[0]
+  expect program.id == plain.id and program.measurements == plain.measurements
+}
+
+test "a cell is under both of its column's names, or under neither if it's blank" {
+  programs = read_with("{header}A,-23,-2,7, news\nB,-23,-2,7, \n", [("kind", "genre")])
+  for name in ["kind", "genre"] {
+    expect programs[0].fields.get(name) == "news" and not programs[1].fields.has(name)
+  }
+}
+
+test "a name that's its own heading changes nothing" {
+  text = "{header}A,-23,-2,7,news\n"
+  expect read_with(text, [("program", "program"), ("genre", "genre")]) == read(text)
+}
+
+test "a heading has to be in the header, and another option's name won't do" {
+  for text in [header, "{header.replace("program", "Clip Name")}A,-23,-2,7,\n", ""] {
+    expect read_with(text, [("program", "Clip name")]) fails InvalidLog {
+      line: 1,
+      problem: :missing_heading("program", "Clip name"),
+    }
+  }
+
+  expect read_with(header, [("kind", "genre"), (each("sort", "other"), "kind")]) fails InvalidLog {
+    problem: :missing_heading(_, "kind"),
+    ..,
+  }
+
+  expect read_with(header, [("x", "x")]) fails InvalidLog {
+    problem: :missing_heading("x", "x"),
+    ..,
+  }
+}
+
+test "a name can't be another column's heading, even if that column is given a name too" {
+  expect read_with("\n{header}", [("true_peak", "genre")]) fails InvalidLog {
+    line: 2,
+    problem: :name_in_use("true_peak", "genre"),
+  }
+
+  expect read_with(header, [
+    ("true_peak", "genre"),
+    (each("peak", "genre"), "true_peak"),
+  ]) fails InvalidLog { problem: :name_in_use("true_peak", "genre"), .. }
+}
+
+test "a required column that's there under neither name is refused" {
+  expect read_with(header.replace("true_peak", "Max TP"), [("peak", "Max TP")]) fails InvalidLog {
+    line: 1,
+    problem: :missing_column("true_peak"),
+  }
+}
+
 // ## Drawn layouts
 
 table Blank | text: Str {

@@ -5,6 +5,7 @@ import io
 import json
 import scan
 import system
+import ./aliases
 import ./checks
 import ./log { InvalidLog, Program }
 import ./profiles { InvalidProfile }
@@ -84,7 +85,8 @@ fn read_inputs(options: Options) -> Inputs {
 
   claim if succeeds {
     any io.read_text(path, _) returned text {
-      path.display() == options.log.path().display() and log.lists(text, result.programs)
+      path.display() == options.log.path().display()
+        and log.lists(text, aliases.no_aliases, result.programs)
     }
   }
 
@@ -94,7 +96,7 @@ fn read_inputs(options: Options) -> Inputs {
       profiles: if options.profiles is some(file) { load(file, profiles.read) } else { [] },
     },
     waivers: load(options.waivers, waivers.read),
-    programs: load(options.log, log.read),
+    programs: load(options.log, text => log.read(text)),
   }
 }
 
