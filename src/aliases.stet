@@ -40,6 +40,23 @@ pub fn read(options: [(Text, Text)]) -> Aliases {
   Aliases { names_by_heading }
 }
 
+// Returns this name, and whatever an option pairs it with, on either side of the `=`.
+pub fn Aliases.synonyms(self, known: Str) -> List<Text> {
+  claim every other: Text { result.has(other) == @are_synonyms(known, other) }
+
+  var synonyms: List<Text> = [known]
+  for heading, name in @names_by_heading {
+    if heading == known { synonyms.push(name) }
+    if name == known { synonyms.push(heading) }
+  }
+
+  synonyms
+}
+
+pub spec fn Aliases.are_synonyms(self, one: Text, other: Text) -> Bool {
+  one == other or @names_by_heading.get(one) == other or @names_by_heading.get(other) == one
+}
+
 // Whether the column with this heading goes by this name.
 pub spec fn Aliases.fits(self, name: Text, heading: Text) -> Bool {
   heading != "" and (name == heading or @names_by_heading.get(heading) == name)

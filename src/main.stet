@@ -76,7 +76,7 @@ fn read_inputs(options: Options) -> Inputs {
   claim if succeeds { profiles.has_unique_ids(result.targets.profiles) }
   claim if succeeds and options.profiles is none { result.targets.profiles.is_empty() }
   claim if succeeds and options.profiles is some(file) {
-    any profiles.read(text) returned saved {
+    any profiles.read(text, _) returned saved {
       identical(result.targets.profiles, saved) and any io.read_text(path, _) returned contents {
         path.display() == file.path().display() and contents == text
       }
@@ -93,7 +93,11 @@ fn read_inputs(options: Options) -> Inputs {
   Inputs {
     targets: Standards {
       house: load(options.targets, checks.read_targets),
-      profiles: if options.profiles is some(file) { load(file, profiles.read) } else { [] },
+      profiles: if options.profiles is some(file) {
+        load(file, text => profiles.read(text))
+      } else {
+        []
+      },
     },
     waivers: load(options.waivers, waivers.read),
     programs: load(options.log, text => log.read(text)),

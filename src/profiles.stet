@@ -1,6 +1,7 @@
 // Reads the profiles, which are a JSON list. Each gives some programs targets of their own.
 import json { Json }
 import unicode
+import ./aliases { Aliases, no_aliases }
 import ./checks { Check, Target }
 import ./conditions { Condition }
 import ./waivers { Id }
@@ -51,10 +52,10 @@ pub InvalidProfile is Shown {
 }
 
 // Returns every profile in the order of the file, or fails at the first mistake.
-pub fn read(text: Str) -> List<Profile> {
+pub fn read(text: Str, aliases: Aliases = no_aliases) -> List<Profile> {
   claim if succeeds { has_unique_ids(result) }
   claim if succeeds {
-    every profile in result { ignores_measurements(profile) }
+    every profile in result { ignores_measurements(profile, aliases) }
   }
 
   // No profile loses a condition, a target or its ban on waivers, and none is left out.
@@ -69,7 +70,7 @@ pub fn read(text: Str) -> List<Profile> {
   entries = json.decode_strict<List<Entry>>(text)
   var profiles = List<Profile>(), ids = Set<Text>()
   for entry in entries {
-    profile = read_entry(entry)
+    profile = read_entry(entry, aliases)
     if ids.has(profile.id) {
       fail InvalidProfile { id: profile.id, problem: :repeated_id }
     }
@@ -81,8 +82,10 @@ pub fn read(text: Str) -> List<Profile> {
   profiles
 }
 
-fn read_entry(entry: Entry) -> Profile {
-  claim if succeeds { is_entry(result, entry) and ignores_measurements(result) }
+fn read_entry(entry: Entry, aliases: Aliases) -> Profile {
+  claim if succeeds {
+    is_entry(result, entry) and ignores_measurements(result, aliases)
+  }
 
   id = unicode.trim(entry.id)
   if id.has(',') { fail InvalidProfile { id, problem: :comma_in_id } }
@@ -92,21 +95,23 @@ fn read_entry(entry: Entry) -> Profile {
     fail InvalidProfile { id, problem: :no_targets }
   }
 
-  parsed = entry.conditions.map(condition => read_condition(condition, id))
+  parsed = entry.conditions.map(condition => read_condition(condition, id, aliases))
   Profile { id, conditions: parsed, is_waivable: entry.is_waivable, targets }
 }
 
-fn read_condition(text: Str, id: Str) -> Condition {
+fn read_condition(text: Str, id: Str, aliases: Aliases) -> Condition {
   claim if succeeds {
-    result.text == text and every check: Check { not result.mentions(check.name) }
+    result.text == text and names_no_measurement(result, aliases)
   }
 
   condition = conditions.parse(text) catch e {
     fail InvalidProfile { id, problem: :bad_condition(text, e.reason) }
   }
 
-  if Check.all.first_where(check => condition.reads(check.name)) is some(check) {
-    fail InvalidProfile { id, problem: :reads_measurement(text, check) }
+  for check in Check.all {
+    if aliases.synonyms(check.name).any(name => condition.reads(name)) {
+      fail InvalidProfile { id, problem: :reads_measurement(text, check) }
+    }
   }
 
   condition
@@ -125,8 +130,15 @@ pub spec fn has_unique_ids(profiles: [Profile]) -> Bool {
   every id: Text { profiles.count(profile => profile.id == id) <= 1 }
 }
 
-pub spec fn ignores_measurements(profile: Profile) -> Bool {
-  every condition in profile.conditions {
-    every check: Check { not condition.mentions(check.name) }
+pub spec fn ignores_measurements(profile: Profile, aliases: Aliases) -> Bool {
+  every condition in profile.conditions { names_no_measurement(condition, aliases) }
+}
+
+// Whatever the log's headings are, no field of the condition shares a column with a check.
+spec fn names_no_measurement(condition: Condition, aliases: Aliases) -> Bool {
+  every check: Check, field: Text, heading: Text {
+    if aliases.fits(check.name, heading) and aliases.fits(field, heading) {
+      not condition.mentions(field)
+    }
   }
 }

@@ -61,6 +61,19 @@ test "a measurement is refused wherever a condition reads it" {
   }
 }
 
+test "a measurement is refused under its column's other name too" {
+  check = each(Check.all)
+  measured: (Text, Text) = each((check.name, "Meter 1"), ("Meter 1", check.name))
+  in_force = aliases.read([("genre", "Category"), measured])
+  condition = each("`Meter 1` < 0", "true or not (`Meter 1` in (1, 2))", "{check.name} < 0")
+  expect read("[{entry("P", ["a", condition])}]", in_force) fails InvalidProfile {
+    id: "P",
+    problem: :reads_measurement(_, _),
+  }
+
+  expect read("[{entry("P", ["genre = 'a'", "Category = 'Meter 1'"])}]", in_force).size == 1
+}
+
 test "a text or another column that only resembles a measurement is accepted" {
   condition = each("fault = 'true_peak'", "true_peak_limit < 0", "True_Peak < 0", "program = 'a'")
   expect read("[{entry("P", [condition])}]").size == 1
