@@ -15,16 +15,21 @@ import ./verdicts { Status, Verdict }
 import ./waivers { InvalidWaiver, Waiver }
 
 // Applies saved waivers to a loudness measurement log, and prints a verdict for each program. Exits
-// with 1 if a program has a failure to fix, and with 2 if a file can't be used.
+// with 1 if a program has a failure to fix, and with 2 if an argument or a file can't be used.
 data Options {
-  log: cli.File,        // the measurements, as CSV
-  waivers: cli.File,    // the waivers, as JSON
-  targets: cli.File,    // the house targets, as JSON
-  profiles: cli.File?,  // other targets for some programs, as JSON
+  log: cli.File,                // the measurements, as CSV
+  waivers: cli.File,            // the waivers, as JSON
+  targets: cli.File,            // the house targets, as JSON
+  profiles: cli.File?,          // other targets for some programs, as JSON
+  columns: List<(Text, Text)>,  // give the log's column headed HEADING a second name
 }
 
 Options is cli.Cli {
-  log as "LOG", waivers as "WAIVERS", targets as "--targets FILE", profiles as "--profiles FILE"
+  log as "LOG",
+  waivers as "WAIVERS",
+  targets as "--targets FILE",
+  profiles as "--profiles FILE",
+  columns as "--column NAME=HEADING"
 }
 
 data Inputs { programs: List<Program>, waivers: List<Waiver>, targets: Standards }
@@ -76,31 +81,35 @@ fn read_inputs(options: Options) -> Inputs {
   claim if succeeds { profiles.has_unique_ids(result.targets.profiles) }
   claim if succeeds and options.profiles is none { result.targets.profiles.is_empty() }
   claim if succeeds and options.profiles is some(file) {
-    any profiles.read(text, _) returned saved {
-      identical(result.targets.profiles, saved) and any io.read_text(path, _) returned contents {
-        path.display() == file.path().display() and contents == text
-      }
+    any profiles.read(text, used) returned saved {
+      used.are_from(options.columns)
+        and identical(result.targets.profiles, saved)
+        and any io.read_text(path, _) returned contents {
+          path.display() == file.path().display() and contents == text
+        }
     }
   }
 
   claim if succeeds {
     any io.read_text(path, _) returned text {
-      path.display() == options.log.path().display()
-        and log.lists(text, aliases.no_aliases, result.programs)
+      path.display() == options.log.path().display() and any aliases.read(_) returned used {
+        used.are_from(options.columns) and log.lists(text, used, result.programs)
+      }
     }
   }
 
+  second_names = aliases.read(options.columns) catch e { fail BadInput { message: "{e}" } }
   Inputs {
     targets: Standards {
       house: load(options.targets, checks.read_targets),
       profiles: if options.profiles is some(file) {
-        load(file, text => profiles.read(text))
+        load(file, text => profiles.read(text, second_names))
       } else {
         []
       },
     },
     waivers: load(options.waivers, waivers.read),
-    programs: load(options.log, text => log.read(text)),
+    programs: load(options.log, text => log.read(text, second_names)),
   }
 }
 
