@@ -1,4 +1,5 @@
 import csv
+import ./aliases
 import ./checks
 import ./formulas { Cells, Column, Formula }
 
@@ -321,6 +322,28 @@ test "every comparison of every kind matches the model" {
 test "a condition's answer and its gaps match the model" (formula: Formula, rows: List<Cells>) {
   for cells in rows + uniform_rows() {
     expect answer_formula(formula, cells) == model_answer(formula, cells)
+  }
+}
+
+test "a condition gets the same answer by either of a column's names" (
+  formula: Formula,
+  cells: Cells,
+  is_respelled: [Bool; 4],
+) {
+  var text = "program,integrated_loudness,true_peak,loudness_range", row = "P,0,0,0"
+  var options = List<(Text, Text)>(), source = formula.source()
+  for at, column in Column.all {
+    heading = column.name.upper_ascii()
+    text += ",{heading}"
+    row += ",{cells.text(column)}"
+    options.push((column.name, heading))
+    if is_respelled[at] { source = source.replace(column.name, heading) }
+  }
+
+  fields = log.read("{text}\n{row}", aliases.read(options))[0].fields
+  expect match (parse(source).answer(fields), formula.truth(cells)) {
+    (:met, :yes) | (:unmet, :no) | (:undecided(_), :unknown) => true
+    else => false
   }
 }
 

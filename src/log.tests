@@ -131,6 +131,35 @@ test "a required column that's there under neither name is refused" {
   }
 }
 
+// So few that drawn names and headings often clash.
+type Word = program | true_peak | a | b | c
+
+test "each name reads just its own column, and the log is refused only as the ticket says" (
+  drawn: List<Word>,
+  pairs: [(Word, Word)?; 3],
+) {
+  headings = Set.of(drawn).keys()
+  given = pairs.filter_map(pair => pair)
+  var columns = headings.map(heading => (heading, heading))
+  columns += given.filter(((name, heading)) => name != heading)
+  is_valid = Set.of(given.map(pair => pair.0)).size == given.size
+    and Set.of(given.map(pair => pair.1)).size == given.size
+    and given.all(((_, heading)) => headings.has(heading))
+    and Set.of(columns.map(pair => pair.0)).size == columns.size
+    and [Word.program, :true_peak].all(needed => columns.any(pair => pair.0 == needed))
+
+  // Each cell repeats its heading.
+  line = "{headings.map(word => "{word.name},").join("")}integrated_loudness,loudness_range\n"
+  options = given.map(((name, heading)) => (Text(name.name), Text(heading.name)))
+  programs = read_with(line + line, options) catch _ {
+    expect not is_valid
+    return
+  }
+
+  expect is_valid and programs[0].fields.size == columns.size + 2
+  for (name, heading) in columns { expect programs[0].fields.get(name.name) == heading.name }
+}
+
 // ## Drawn layouts
 
 table Blank | text: Str {

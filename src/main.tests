@@ -1131,6 +1131,41 @@ test "with profiles, they match it too" (
   })
 }
 
+// How a column of the model's log is headed, and the option that it needs to keep its usual name.
+type Heading = usual | meters | own_name | with_spare
+
+test "under a meter's headings, in any order, they match it too" (
+  rows: List<Row>,
+  saved: List<Saved>,
+  deliveries: List<Delivery>,
+  headings: [Heading; 10],
+  turn: u8,
+) with scenarios {
+  (header, some(body)) = log_file(rows).cut('\n') else panic("a log has a header")
+  var cells = List<Text>(), options = List<Text>()
+  for at, name in header.split(',').list() {
+    meters = "{name.upper_ascii()} (x=1)"
+    cells.push(if headings[at] is :meters { meters } else { name })
+    option = match headings[at] {
+      :usual => continue
+      :meters => "{name}={meters}"
+      :own_name => "{name}={name}"
+      :with_spare => "spare {at}={name}"
+    }
+
+    options.insert(Int(turn) % (options.size + 1), " --column '{option}'")
+  }
+
+  scenarios.run(main, autostart: false, () => {
+    write_file("log.csv", "{cells.join(",")}\n{body}")
+    write_file("waivers.json", waivers_file(saved))
+    write_file("targets.json", model_targets)
+    write_file("profiles.json", profiles_file(deliveries))
+    expect run_command("{arguments} --profiles profiles.json{options.join("")}")
+      == model(rows, saved, deliveries)
+  })
+}
+
 fn Row.measured(self) -> Row { Row { ..self, faults: [none; 3] } }
 
 fn Row.without(self, column: Column) -> Row {
