@@ -41,7 +41,7 @@ They're all UTF-8, and example/ has samples of each.
 - **The log** is CSV with a header. It needs the columns `program`, `integrated_loudness`,
   `true_peak` and `loudness_range`, with measurements such as -23.4. Add any others that your
   conditions need. A blank cell is a missing field. A time needs its seconds and a zone, as in
-  2027-07-01T00:30:00+02:00.
+  2027-07-01T00:30:00+02:00. If your meter heads its columns in another way, use `--column`, below.
 - **The targets** give each of those three checks a `target` and a `tolerance`, which applies on both
   sides, bounds included. With `"is_ceiling": true`, any lower measurement passes too. The example's
   numbers are only a sample.
@@ -94,6 +94,32 @@ ruled out, so put the narrowest profiles first.
 A check whose target is unknown passes only if it's within every possible target. Those are the open
 profiles' up to the first that applies, and then that one's, or the house's if none applies. Otherwise
 it's one failure, which can't be waived, and its notes name the fields to fill in.
+
+## A meter's own headings
+`--column NAME=HEADING` gives the log's column headed HEADING the second name NAME, so that you needn't
+retype the header of an export. Give it once for each such column, in any order.
+
+    out/loudness-waivers example/meter.csv example/waivers.json --targets example/targets.json \
+      --column "program=Clip Name" --column "integrated_loudness=I (LUFS)" \
+      --column "true_peak=Max TP" --column loudness_range=LRA --column genre=Category
+
+```
+evening-news: PASS
+symphony-no-5: WAIVED
+  loudness_range 21.7 LU (target 10.0 +/- 8.0): waived by MUSIC-1
+cup-final: FIX
+  integrated_loudness -21.8 LUFS (target -23.0 +/- 0.5): waived by SPORT-2
+  true_peak -0.3 dBTP (ceiling -1.0 + 0.0): to fix
+3 programs: 1 passed, 1 waived, 1 to fix
+```
+
+- NAME is one of the four required columns or any other name, even its own HEADING. It ends at the
+  first `=`. Spaces around NAME and HEADING are dropped, and case matters.
+- The column keeps its heading too, so a condition may say `genre = 'music'` or `Category = 'music'`.
+  A note names a field as its condition does. A profile can't read a measurement by either name.
+- The checks keep their own names, in the report and in the JSON files.
+- The run is refused if an option has no `=` or a blank side, two options have the same NAME or the
+  same HEADING, the header has no such HEADING, or it has another column headed NAME.
 
 ## Conditions
 A condition compares a column of the log with a value. The value decides how the cell is read.

@@ -8,6 +8,7 @@ const example_waivers: Str = embed "../example/waivers.json"
 const example_targets: Str = embed "../example/targets.json"
 const example_deliveries: Str = embed "../example/deliveries.csv"
 const example_profiles: Str = embed "../example/profiles.json"
+const example_meter: Str = embed "../example/meter.csv"
 const arguments = "log.csv waivers.json --targets targets.json"
 
 fn with_example(scene: fn()) {
@@ -806,6 +807,27 @@ test "a --column that doesn't suit the header is refused" with scenarios {
       == refused(
         "log.csv: line 1: --column true_peak=Max TP: another column is already headed true_peak"
       )
+  })
+}
+
+test "the example of a meter's log gives the report that README.md shows" with scenarios {
+  columns = `--column "program=Clip Name" --column "integrated_loudness=I (LUFS)" `
+    + `--column "true_peak=Max TP" --column loudness_range=LRA --column genre=Category`
+  stdout = """
+    evening-news: PASS
+    symphony-no-5: WAIVED
+      loudness_range 21.7 LU (target 10.0 +/- 8.0): waived by MUSIC-1
+    cup-final: FIX
+      integrated_loudness -21.8 LUFS (target -23.0 +/- 0.5): waived by SPORT-2
+      true_peak -0.3 dBTP (ceiling -1.0 + 0.0): to fix
+    3 programs: 1 passed, 1 waived, 1 to fix
+
+    """
+
+  with_example(() => {
+    write_file("log.csv", example_meter)
+    expect run_command("{arguments} {columns}") == CommandResult { exit_code: 1, stdout }
+    expect run_command(arguments) == refused("log.csv: line 1: there's no column named program")
   })
 }
 
