@@ -1,6 +1,6 @@
 #!/bin/sh
-# Runs the built program, $PROGRAM, on a large log, with and without profiles, on huge conditions,
-# and with output that can't be written.
+# Runs the built program, $PROGRAM, on a large log, with and without profiles and --column, on huge
+# conditions, and with output that can't be written.
 set -eu
 
 expect_exit() {
@@ -90,6 +90,15 @@ awk 'BEGIN {
 }' > expected_under
 
 expect_exit 1 "$PROGRAM" log.csv waivers.json --targets targets.json --profiles profiles.json > out
+cmp expected_under out
+
+# Under a meter's headings the report is the same, whichever names the conditions use.
+sed '1s/.*/Clip Name,I (LUFS),Max TP,LRA,Series,year/' log.csv > meter.csv
+sed 's/year/made/' waivers.json > made.json
+sed 's/series/Series/' profiles.json > headed.json
+expect_exit 1 "$PROGRAM" meter.csv made.json --targets targets.json --profiles headed.json \
+  --column 'program=Clip Name' --column 'integrated_loudness=I (LUFS)' --column 'true_peak=Max TP' \
+  --column loudness_range=LRA --column series=Series --column made=year > out
 cmp expected_under out
 
 # A report that was lost mustn't look like a clean one.
