@@ -46,6 +46,13 @@ pub fn Aliases.synonyms(self, known: Str) -> List<Text> {
 
   var synonyms: List<Text> = [known]
   for heading, name in @names_by_heading {
+    invariant every other: Text {
+      synonyms.has(other)
+        == (other == known
+          or (@names_by_heading.get(known) == other and not _rest.has(known))
+          or (@names_by_heading.get(other) == known and not _rest.has(other)))
+    }
+
     if heading == known { synonyms.push(name) }
     if name == known { synonyms.push(heading) }
   }

@@ -6,6 +6,7 @@ import decimal
 import filters { Filter, Operand, Value }
 import time
 import unicode
+import ./aliases { Aliases }
 import ./log { Fields }
 
 const date_size = "YYYY-MM-DD".size
@@ -472,6 +473,68 @@ proof fn clause_stays_known(clause: Clause, truth: Bool, fields: Fields, other: 
       }
     } by {
       clause_stays_known(part, wanted, fields, other)
+    }
+  }
+}
+
+// Whether the two are the same, except that any comparison may use its column's other name.
+spec fn Clause.respells(self, other: Clause, aliases: Aliases) -> Bool {
+  match (self, other) {
+    (:test(test), :test(other_test)) => test.respells(other_test, aliases)
+    (:all_of(parts), :all_of(others))
+      | (:any_of(parts), :any_of(others))
+      | (:none_of(parts), :none_of(others)) => parts.size == others.size
+        and every at, part in parts { part.respells(others[at], aliases) }
+    else => false
+  }
+}
+
+spec fn Test.respells(self, other: Test, aliases: Aliases) -> Bool {
+  aliases.are_synonyms(@field, other.field) and match (@filter, other.filter) {
+    (:compare(:field(_), comparison, value), :compare(:field(_), other_comparison, other_value))
+      | (
+        :compare(value, comparison, :field(_)),
+        :compare(other_value, other_comparison, :field(_)),
+      ) => comparison == other_comparison and identical(value, other_value)
+    else => false
+  }
+}
+
+// The harm to avoid: a supervisor who writes from the meter's export gets another answer than one
+// who uses the house's names. `log.read` claims what this requires of the fields.
+pub proof fn either_name_gets_the_same_answer(
+  condition: Condition,
+  other: Condition,
+  aliases: Aliases,
+  fields: Fields,
+) {
+  require log.reads_alike_by_either_name(fields, aliases)
+  require condition.clause.respells(other.clause, aliases)
+
+  claim (condition.answer(fields) is :met) == (other.answer(fields) is :met)
+  claim (condition.answer(fields) is :unmet) == (other.answer(fields) is :unmet)
+
+  respelling_keeps_what_is_known(condition.clause, other.clause, aliases, fields)
+}
+
+proof fn respelling_keeps_what_is_known(
+  clause: Clause,
+  other: Clause,
+  aliases: Aliases,
+  fields: Fields,
+) {
+  require log.reads_alike_by_either_name(fields, aliases), clause.respells(other, aliases)
+
+  claim clause.is_known(true, fields) == other.is_known(true, fields)
+  claim clause.is_known(false, fields) == other.is_known(false, fields)
+
+  if clause is :all_of(parts) | :any_of(parts) | :none_of(parts)
+      and other is :all_of(others) | :any_of(others) | :none_of(others) {
+    prove every at, part in parts {
+      part.is_known(true, fields) == others[at].is_known(true, fields)
+        and part.is_known(false, fields) == others[at].is_known(false, fields)
+    } by {
+      respelling_keeps_what_is_known(part, others[at], aliases, fields)
     }
   }
 }

@@ -41,6 +41,10 @@ pub InvalidLog is Shown {
 pub fn read(text: Str, aliases: Aliases = no_aliases) -> List<Program> {
   claim if succeeds { lists(text, aliases, result) }
   claim if succeeds {
+    every program in result { reads_alike_by_either_name(program.fields, aliases) }
+  }
+
+  claim if succeeds {
     every id: Text { result.count(program => program.id == id) <= 1 }
   }
 
@@ -90,6 +94,10 @@ pub fn read(text: Str, aliases: Aliases = no_aliases) -> List<Program> {
   }
 
   prove is_sheet_of(text, Sheet { rows, names }, aliases, programs)
+  prove every at, program in programs { reads_alike_by_either_name(program.fields, aliases) } by {
+    a_name_reads_its_own_column(program.fields, names, aliases, filled(rows)[at + 1])
+  }
+
   programs
 }
 
@@ -266,6 +274,35 @@ spec fn agrees_with_fields(program: Program) -> Bool {
       :unreadable(cell) => program.fields.get(check.name) == cell and Level.read(cell) is none
     }
   }
+}
+
+pub spec fn reads_alike_by_either_name(fields: Fields, aliases: Aliases) -> Bool {
+  every heading, name in aliases.names_by_heading { fields.get(name) == fields.get(heading) }
+}
+
+// The harm to avoid: a check or a condition reads another column's cell. So each of a column's
+// names gives just that column's cell, or nothing if it's blank.
+proof fn a_name_reads_its_own_column(
+  fields: Fields,
+  headings: [Text],
+  aliases: Aliases,
+  row: [Text],
+) {
+  require gives_each_name_one_column(headings, aliases), are_cells(fields, headings, aliases, row)
+
+  claim every at, heading in headings {
+    every name: Text {
+      if aliases.fits(name, heading) {
+        if trimmed(row[at]) == "" {
+          not fields.has(name)
+        } else {
+          fields.get(name) == trimmed(row[at])
+        }
+      }
+    }
+  }
+
+  claim reads_alike_by_either_name(fields, aliases)
 }
 
 // A proof's text may be longer than any that `trim` could be given.
