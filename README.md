@@ -151,13 +151,15 @@ These hold for every input, in any run that doesn't crash or run out of memory.
 - If the log is accepted, its first row that isn't blank is the header. Each later one becomes one
   program, in order, with that row's id, measurements and cells. No two programs have the same id,
   and no two columns the same name.
+- If the log is accepted, each `--column` has its HEADING in the header, and no name fits two columns.
+  Each of a column's names reads just that column's cell.
 - Reading one row's cells as a program fails only if its id is blank, and never for a measurement.
 - If the waivers are accepted, each has the id, the checks and all the conditions of its entry. No two
   have the same id. A condition keeps every comparison that was parsed, joined in the same way.
   None of them puts text in order.
 - If the profiles are accepted, each has the id, the targets, the `is_waivable` and all the conditions
   of its entry. No two have the same id, each has a target, and no condition names a measurement's
-  column.
+  column, by either name.
 
 **Conditions**
 - A comparison is decided exactly when its cell is there and can be read as its kind of value. A
@@ -165,6 +167,8 @@ These hold for every input, in any run that doesn't crash or run out of memory.
 - A comparison with a date is decided, and in the same way, for all cells that have the same day
   written in them, whatever valid time and zone follow.
 - A comparison with a time is never decided by a cell that has only a date.
+- A parsed condition is met, not met or undecided alike, whichever of a column's two names each of its
+  comparisons uses.
 - A missing or unreadable field never earns a waiver. Each waiver that's cited would still apply
   whatever those cells held, and whatever time of day was added to a date. A cell counts as unreadable
   here only if none of that waiver's comparisons can read it, and a comparison with text reads any
@@ -197,19 +201,20 @@ These hold for every input, in any run that doesn't crash or run out of memory.
 
 **The command,** unless its arguments are refused or ask for help
 - It judges the log by the waivers, the targets and any profiles just as they were read from the files
-  named.
+  named. The log and the profiles are read with every `--column` that was given, and no other.
 - If it exits with 0 or 1, it has printed one verdict for each program in the log, in order, then the
   summary, and nothing else. Each is the verdict that's described above.
 - That code is 0 exactly when every failure of every program is waived.
-- It returns 2 exactly when a file was refused, and then has printed no verdict. It returns 3 exactly
-  when it's told that a write failed.
+- It returns 2 exactly when a file or a `--column` was refused, and then has printed no verdict. It
+  returns 3 exactly when it's told that a write failed.
 
 ## What's only tested
 The proofs stop at these:
 
-- **The syntax** of the arguments, the JSON files and a condition, and reading the targets.
-- **Which files are refused.** No proof says that a good file is accepted, so it's only tested that a
-  log with an unmeasured program is.
+- **The syntax** of the arguments, the JSON files and a condition, and reading the targets. That
+  includes splitting a `--column` at its first `=`.
+- **Which files and options are refused.** No proof says that a good one is accepted, so it's only
+  tested that a log with an unmeasured program is, or one with a meter's headings.
 - **One cell's value:** reading it as a measurement, a number, a date, a time or true or false, and
   what a single comparison of that with a value comes to.
 - **The wording** of a verdict and of the summary, including its counts. The proofs say which verdicts
@@ -218,11 +223,12 @@ The proofs stop at these:
 
 The tests draw conditions of every kind on rows with blank and garbled cells, and compare their
 answers, and whole runs with and without profiles, with a separate model of the spec. They also draw
-times, zones, unmeasured programs and waivers' ids, put stray spaces in conditions and blank rows in
-logs, damage the files, and run 100,000 programs and conditions of 100,000 parts or more through the
-built command.
+times, zones, unmeasured programs, waivers' ids, headings and second names, put stray spaces in
+conditions and blank rows in logs, damage the files, and run 100,000 programs and conditions of
+100,000 parts or more through the built command.
 
-The log is held in memory, at about 1 KB for a row like the example's. Each failure is tried against
-every waiver that covers it, so 100,000 failures and 1,000 such waivers take about 20 seconds.
+The log is held in memory, at about 1 KB for a row like the example's, or 2 KB with the five
+`--column` options above. Each failure is tried against every waiver that covers it, so 100,000
+failures and 1,000 such waivers take about 20 seconds.
 Each check is tried against the profiles in turn, so 100,000 programs and 1,000 profiles of three
 targets take about 30 seconds if they're ruled out, and longer if they're open.
