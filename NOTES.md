@@ -40,7 +40,8 @@
   program's id is blank or repeated.
 - A HEADING in `--column` is looked for only in the log's header, and never among the other options'
   NAMEs. So the options can't be chained, or swap two headings.
-- Two `--column` options are refused even if they're identical, or if one's NAME equals its HEADING.
+- A repeated NAME or HEADING is refused even if the two options are identical, or one of them only
+  gives a column its own heading.
 - A NAME that starts with a dash has to be joined to its option, as in `--column=-x=Notes`.
 - A condition reads a measurement's cell as it would any other. So -23.04 is a number there, though
   it isn't a usable measurement.
