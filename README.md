@@ -148,15 +148,17 @@ field.
 These hold for every input, in any run that doesn't crash or run out of memory.
 
 **Reading**
-- If the log is accepted, its first row that isn't blank is the header. Each later one becomes one
-  program, in order, with that row's id, measurements and cells. No two programs have the same id,
-  and no two columns the same name.
+- If the log is accepted, its blank rows are skipped, and the first of the rest is the header. Each of
+  the others becomes one program, in order, with that row's id, measurements and cells. No two programs
+  have the same id.
 - If the log is accepted, each `--column` has its HEADING in the header, and no name fits two columns.
-  Each of a column's names reads just that column's cell.
-- Reading one row's cells as a program fails only if its id is blank, and never for a measurement.
+  Each of a column's names reads just that column's cell. One column can still serve two checks, as
+  with `--column true_peak=integrated_loudness` on a log that has no `true_peak`.
+- Once a row is split into cells, reading it as a program fails only if its id is blank, and never
+  because of a measurement.
 - If the waivers are accepted, each has the id, the checks and all the conditions of its entry. No two
-  have the same id. A condition keeps every comparison that was parsed, joined in the same way.
-  None of them puts text in order.
+  have the same id. A condition keeps every comparison that was parsed, joined in the same way, and
+  none of those uses `<`, `<=`, `>` or `>=` on text.
 - If the profiles are accepted, each has the id, the targets, the `is_waivable` and all the conditions
   of its entry. No two have the same id, each has a target, and no condition names a measurement's
   column, by either name.
@@ -164,31 +166,34 @@ These hold for every input, in any run that doesn't crash or run out of memory.
 **Conditions**
 - A comparison is decided exactly when its cell is there and can be read as its kind of value. A
   condition is met, or not met, exactly when the decided comparisons settle its `and`, `or` and `not`.
-- A comparison with a date is decided, and in the same way, for all cells that have the same day
-  written in them, whatever valid time and zone follow.
+- Cells that have the same day written in them get the same yes or no from a comparison with a date,
+  whatever valid time and zone follow.
 - A comparison with a time is never decided by a cell that has only a date.
-- A parsed condition is met, not met or undecided alike, whichever of a column's two names each of its
-  comparisons uses.
-- A missing or unreadable field never earns a waiver. Each waiver that's cited would still apply
-  whatever those cells held, and whatever time of day was added to a date. A cell counts as unreadable
-  here only if none of that waiver's comparisons can read it, and a comparison with text reads any
-  cell, even `n/a` or a date.
+- Once it's parsed, a condition gets the same answer whichever of a column's two names it uses.
 
 **Profiles**
 - Each check's target is the house's, a profile's or unknown, just as the table above says.
 - A verdict names just the profiles that give a check a known target, each once, in the order of the
   file.
-- A missing or unreadable field never gets a check through under the wrong target. Whatever those cells
-  held, a check that passed would still pass, and a waived one would have the same target. A cell
-  counts as unreadable here only if none of the profiles' comparisons can read it.
 - A failure is never waived if a profile that isn't waivable gives it its target, or possibly does.
+
+**Missing information**
+- A blank or unreadable cell never earns a waiver. Each waiver that's cited would still apply whatever
+  that cell should have held, and whatever time of day was added to a date.
+- Nor does it get a check through under the wrong target. Whatever it should have held, a check that
+  passed would still pass, and a waived one would have the same target.
+
+A cell counts as unreadable only if none of that waiver's comparisons can read it, or for a target,
+none of the profiles'. **A comparison with text reads anything but a blank,** even a date, a typo or
+`n/a`. So `n/a` meets `genre != 'news'`. And `n/a` or `US` rules out the profile `delivery = 'us'`, with
+no note, so the program is judged by a later profile's targets or the house's.
 
 **Verdicts**
 - A check passes exactly when it has a measurement that's within its own target's tolerance, bounds
   included, or within every possible target's if that's unknown. A ceiling has no lower bound.
 - Each failing check is in the verdict exactly once, and no passing check is.
 - A check with no usable measurement is a failure to fix, with no notes, whatever the waivers say.
-- So is a failure against a profile that isn't waivable.
+- A failure against a profile that isn't waivable is also left to fix, with no notes.
 - A measured failure whose target is unknown is never waived. It has one note for each undecided
   condition in its possible profiles, in order, and no other notes.
 - Any other failure is waived exactly when some waiver covers the check and has all of its conditions
@@ -201,12 +206,13 @@ These hold for every input, in any run that doesn't crash or run out of memory.
 
 **The command,** unless its arguments are refused or ask for help
 - It judges the log by the waivers, the targets and any profiles just as they were read from the files
-  named. The log and the profiles are read with every `--column` that was given, and no other.
+  named. If `--targets` or `--profiles` is given twice, **only the last file is read,** with no warning.
+- The log and the profiles are read with every `--column` that was given, and no other.
 - If it exits with 0 or 1, it has printed one verdict for each program in the log, in order, then the
   summary, and nothing else. Each is the verdict that's described above.
-- That code is 0 exactly when every failure of every program is waived.
-- It returns 2 exactly when a file or a `--column` was refused, and then has printed no verdict. It
-  returns 3 exactly when it's told that a write failed.
+- Of those two codes, it's 0 exactly when every failure of every program is waived.
+- It exits with 2 exactly when a file or a `--column` was refused, and then has printed no verdict. It
+  exits with 3 exactly when printing the report failed, unless a closed pipe has ended it first.
 
 ## What's only tested
 The proofs stop at these:
@@ -217,8 +223,9 @@ The proofs stop at these:
   tested that a log with an unmeasured program is, or one with a meter's headings.
 - **One cell's value:** reading it as a measurement, a number, a date, a time or true or false, and
   what a single comparison of that with a value comes to.
-- **The wording** of a verdict and of the summary, including its counts. The proofs say which verdicts
-  are printed, but not that the text shows all that's in one.
+- **The printed text** of a verdict and of the summary. The proofs say what each verdict is, and that
+  it's printed. They don't say that its lines show it rightly: the word PASS, WAIVED or FIX, the
+  failures, the citations and the notes, or the summary's counts.
 - **The exit code** when the arguments are wrong or a pipe is closed.
 
 The tests draw conditions of every kind on rows with blank and garbled cells, and compare their
