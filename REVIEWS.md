@@ -44,3 +44,56 @@ program with exit 0 and no warning.
   that look like a verdict, and JSON with repeated, unknown or null names.
 - Pipes and links as files, the report piped back in, and a full or closed output.
 - 1,000,000 programs (1.3 s), 16,000 columns, a number of 1,000,000 digits, and nesting at its limit.
+
+## 2027-01-07, at 3e9bb53
+**No bug was found.** This review looked where the one above didn't, and its five questions still stand.
+
+### For the owner to decide
+All of these were seen in the released command, with the files in example/ unless another waiver is
+given. Each follows the rules as they're written, but clears a program with exit 0 and no warning.
+
+6. **Should a cell that swallows whole rows get a warning?** In a log that's edited by hand, two ditto
+   marks are one quoted cell, which is valid CSV:
+
+       program,integrated_loudness,true_peak,loudness_range,notes
+       ep-1,-23.0,-2.0,8.0,new mix
+       ep-2,-23.0,-2.0,8.0,"
+       ep-3,-10.0,3.0,8.0,"
+
+   The clipped ep-3 gets no verdict, and the report ends `2 programs: 2 passed`. One such mark is refused.
+7. **Should text in a column with no name refuse the log?** It's skipped, as NOTES.md says, which can
+   hide a row that an unquoted comma has shifted:
+
+       program,integrated_loudness,true_peak,loudness_range,title,genre,
+       a,-30.0,-2.0,8.0,Hello, world,news
+
+   The genre is read as `world`, so `genre != 'news'` waives it. Without the header's last comma, the
+   log is refused. A row that has its own last comma too is refused either way.
+8. **Should an impossible number count as no measurement?** Only a blank, or a cell like `-inf`, does.
+   If a meter writes -999 in all three columns for an archive reel of 1974, its peak passes the ceiling
+   and ARCHIVE-7 waives the rest, even a loudness range of -999.0. A silent reel logged as
+   `-70.0,-144.0,0.0` is WAIVED too.
+9. **Should a waiver's limit hold under a profile's target?** SPORT-2 has `integrated_loudness <= -21.0`,
+   which caps the excess over the house's -23.0. Under STREAM's -16.0, it waives live sport at -23.0,
+   which is 7 LU off, and not at -17.1, which misses by a tenth. README.md doesn't warn that a waiver
+   which was written for the house target needs a condition on the delivery.
+10. **Should a date in quotes, or an empty text, be refused in a condition?** `aired != '2027-06-30'`
+    compares text, so it waives a program logged as 2027-06-30T10:00:00Z, and not one logged as
+    2027-06-30. And `source starts_with ''`, as from a template that wasn't filled in, waives every
+    program that has a source.
+
+### What was tried
+- About 100 conditions as a supervisor might mistype them: other languages' operators, capitals in
+  keywords, chained comparisons, ranges, curly quotes, backslashes in paths, and local dates.
+- 1,340,000 drawn pairs of a cell and a comparison, against Python's decimals, times and patterns. They
+  had long numbers, exponents, odd zones, fractions of a second, and the field on either side of
+  `like`, `contains` and `starts_with`. Every answer matched.
+- JSON values of the wrong type, numbers in quotes or with exponents, an escaped repeat of a name, text
+  after the end, and the line that a message gives.
+- Logs with semicolons, decimal commas, a `sep=` line, Ctrl-Z, invisible characters, and units in cells.
+- Shortened, empty and dashed options, and long or non-ASCII headings in a refusal's message.
+- Signals during the report, a slow reader on a non-blocking pipe, a limit on the output's size, and
+  the log overwritten during a run. No report that was cut short exited with 0.
+- 200,000 waivers, conditions or open profiles on one program, 5,000 `--column` options, and patterns
+  made to backtrack. Each took about a second or less.
+- README.md's `stet release` command, which passes on a clean clone.
