@@ -586,6 +586,23 @@ test "an empty list of profiles changes nothing, and a missing file is refused" 
   })
 }
 
+test "a second file of profiles or targets is refused, even if it's the same one" with scenarios {
+  lines = ["{measured_columns},delivery,source", "harbor-us,-27.0,-3.0,9.1,us,archive/114"]
+  (more, option) = each(
+    ("--profiles us.json --profiles stream.json", "--profiles"),
+    ("--profiles=us.json --profiles us.json", "--profiles"),
+    ("--targets=targets.json", "--targets"),
+  )
+
+  with_example(() => {
+    write_file("log.csv", lines.join("\n"))
+    write_file("waivers.json", "[{entry("A-7", check_names, ["source starts_with 'archive'"])}]")
+    write_file("us.json", "[{us}]")
+    write_file("stream.json", "[{stream}]")
+    expect run_command("{arguments} {more}") == refused("{option} was given twice (see --help)")
+  })
+}
+
 test "the example of profiles gives the report that README.md shows" with scenarios {
   stdout = """
     evening-news: PASS
