@@ -1327,3 +1327,35 @@ test "a damaged file gets a whole report or none" (file: InputFile, position: u1
     }
   })
 }
+
+// ## Files that are named
+
+type FileOption = targets | profiles
+
+data Mention { option: FileOption, is_joined: Bool, is_first: Bool }
+
+// A file that's used can't go unnoticed when it's spoiled.
+test "every file that's named is used, or the run is refused" (drawn: [Mention?; 3])
+    with scenarios {
+  mentions = drawn.filter_map(mention => mention)
+  with_example(() => {
+    var command = "log.csv waivers.json"
+    var files: List<(Text, Text)> = [("log.csv", example_log), ("waivers.json", example_waivers)]
+    for number, mention in mentions {
+      name = "{number}.json"
+      words = "--{mention.option.name}{if mention.is_joined { "=" } else { " " }}{name}"
+      command = if mention.is_first { "{words} {command}" } else { "{command} {words}" }
+      files.push((name, if mention.option is :targets { example_targets } else { "[]" }))
+    }
+
+    for (name, contents) in files { write_file(name, contents) }
+    for (name, contents) in files {
+      write_file(name, "spoiled")
+      expect run_command(command) is CommandResult { exit_code: 2, stdout: "", .. }
+      write_file(name, contents)
+    }
+
+    is_valid = mentions.count(mention => mention.option is :targets) == 1 and mentions.size <= 2
+    expect run_command(command).stdout == if is_valid { example_report } else { "" }
+  })
+}
