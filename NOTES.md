@@ -28,6 +28,7 @@
 11. A measurement never chooses a target, under either of its column's names.
 12. A condition gets the same answer whichever of a column's two names it uses.
 13. One column is never taken for another: a name that would fit two columns refuses the run.
+14. Every file that's named in a run is used, or else the run is refused.
 
 ## Other rules
 - No targets are built in, so every run names a targets file.

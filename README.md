@@ -36,7 +36,8 @@ silent: FIX
 ```
 
 ## The files
-They're all UTF-8, and example/ has samples of each.
+They're all UTF-8, and example/ has samples of each. A run takes one file of each kind, so a second
+`--targets` or `--profiles` is refused, even for the same file.
 
 - **The log** is CSV with a header. It needs the columns `program`, `integrated_loudness`,
   `true_peak` and `loudness_range`, with measurements such as -23.4. Add any others that your
@@ -206,7 +207,7 @@ no note, so the program is judged by a later profile's targets or the house's.
 
 **The command,** unless its arguments are refused or ask for help
 - It judges the log by the waivers, the targets and any profiles just as they were read from the files
-  named. If `--targets` or `--profiles` is given twice, **only the last file is read,** with no warning.
+  named.
 - The log and the profiles are read with every `--column` that was given, and no other.
 - If it exits with 0 or 1, it has printed one verdict for each program in the log, in order, then the
   summary, and nothing else. Each is the verdict that's described above.
@@ -218,7 +219,7 @@ no note, so the program is judged by a later profile's targets or the house's.
 The proofs stop at these:
 
 - **The syntax** of the arguments, the JSON files and a condition, and reading the targets. That
-  includes splitting a `--column` at its first `=`.
+  includes splitting a `--column` at its first `=`, and refusing a second `--targets` or `--profiles`.
 - **Which files and options are refused.** No proof says that a good one is accepted, so it's only
   tested that a log with an unmeasured program is, or one with a meter's headings.
 - **One cell's value:** reading it as a measurement, a number, a date, a time or true or false, and

@@ -199,6 +199,10 @@ fn main() -> u8 {
   claim never uses print_verdicts except [check_log]
   claim never uses Stdout except [print_verdicts, cli.read, cli.report]  // Those two print --help.
 
-  options = cli.read<Options>("loudness-waivers") catch e { return cli.report(e) }
+  // By default, a second --profiles or --targets would silently replace the first.
+  options = cli.read<Options>("loudness-waivers", reject_repeats: true) catch e {
+    return cli.report(e)
+  }
+
   check_log(options)
 }
