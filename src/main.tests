@@ -785,10 +785,12 @@ test "a name may start with a dash, if it's joined to the option" with scenarios
   })
 }
 
-test "one column may be given to two checks" with scenarios {
-  lines = ["program,integrated_loudness,loudness_range", "news,-23.0,9.0"]
+test "one column can't be given to two checks" with scenarios {
+  lines = ["program,integrated_loudness,TP,loudness_range", "a,-23.0,3.0,8.0"]
   with_example(() => {
-    expect run_naming(["true_peak=integrated_loudness"], lines) == one_pass
+    expect run_naming(["true_peak=integrated_loudness"], lines) == refused(
+      "--column true_peak=integrated_loudness: each of those two names needs a column of its own"
+    )
   })
 }
 
