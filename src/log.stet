@@ -104,7 +104,9 @@ pub fn read(text: Str, aliases: Aliases = no_aliases) -> List<Program> {
 // Returns each column's heading, which is empty if it has none.
 fn read_header(row: [Text], aliases: Aliases, line: Size) -> List<Text> {
   claim if succeeds {
-    are_names(result, row) and gives_each_name_one_column(result, aliases)
+    are_names(result, row)
+      and gives_each_name_one_column(result, aliases)
+      and has_required_columns(result, aliases)
   }
 
   names = row.map(cell => Text(unicode.trim(cell)))
@@ -217,6 +219,7 @@ spec fn are_header_and_rows(
   rows.size > 0
     and are_names(names, rows[0])
     and gives_each_name_one_column(names, aliases)
+    and has_required_columns(names, aliases)
     and are_rows(programs, names, aliases, rows[1..])
 }
 
@@ -227,6 +230,16 @@ spec fn gives_each_name_one_column(headings: [Text], aliases: Aliases) -> Bool {
       every other_at, other in headings {
         if aliases.fits(name, heading) and aliases.fits(name, other) { at == other_at }
       }
+    }
+  }
+}
+
+// Whether each of the four required names has a column, which none of the other three fits.
+spec fn has_required_columns(headings: [Text], aliases: Aliases) -> Bool {
+  required: List<Text> = ["program", "integrated_loudness", "true_peak", "loudness_range"]
+  every name in required {
+    any heading in headings {
+      every other in required { aliases.fits(other, heading) == (other == name) }
     }
   }
 }

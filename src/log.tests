@@ -146,7 +146,9 @@ test "each name reads just its own column, and the log is refused only as the ti
     and Set.of(given.map(pair => pair.1)).size == given.size
     and given.all(((_, heading)) => headings.has(heading))
     and Set.of(columns.map(pair => pair.0)).size == columns.size
-    and [Word.program, :true_peak].all(needed => columns.any(pair => pair.0 == needed))
+    and columns.first_where(pair => pair.0 is :program) is some((_, ids))
+    and columns.first_where(pair => pair.0 is :true_peak) is some((_, peaks))
+    and ids != peaks
 
   // Each cell repeats its heading.
   line = "{headings.map(word => "{word.name},").join("")}integrated_loudness,loudness_range\n"
