@@ -1,9 +1,7 @@
 # Notes
 
 ## Open questions
-- Should `--column true_peak=integrated_loudness` be refused, on a log that has no `true_peak`? It
-  makes one column serve two checks. No name fits two columns, and the ticket doesn't list it among
-  its refusals, so it's accepted. The same goes for any two of the four required names.
+None.
 
 ## Rules that must always hold
 1. A check passes exactly when the measurement is within its target's tolerance, bounds included.
@@ -27,7 +25,8 @@
 10. A failure against a profile that isn't waivable, or against an unknown target, is never waived.
 11. A measurement never chooses a target, under either of its column's names.
 12. A condition gets the same answer whichever of a column's two names it uses.
-13. One column is never taken for another: a name that would fit two columns refuses the run.
+13. One column is never taken for another: a name that would fit two columns refuses the run. So does
+    a column that two of the four required names would read.
 14. Every file that's named in a run is used, or else the run is refused.
 
 ## Other rules

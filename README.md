@@ -120,7 +120,8 @@ cup-final: FIX
   A note names a field as its condition does. A profile can't read a measurement by either name.
 - The checks keep their own names, in the report and in the JSON files.
 - The run is refused if an option has no `=` or a blank side, two options have the same NAME or the
-  same HEADING, the header has no such HEADING, or it has another column headed NAME.
+  same HEADING, the header has no such HEADING, or it has another column headed NAME. It's also
+  refused if NAME and HEADING are two different ones of the four required names.
 
 ## Conditions
 A condition compares a column of the log with a value. The value decides how the cell is read.
@@ -153,8 +154,8 @@ These hold for every input, in any run that doesn't crash or run out of memory.
   the others becomes one program, in order, with that row's id, measurements and cells. No two programs
   have the same id.
 - If the log is accepted, each `--column` has its HEADING in the header, and no name fits two columns.
-  Each of a column's names reads just that column's cell. One column can still serve two checks, as
-  with `--column true_peak=integrated_loudness` on a log that has no `true_peak`.
+  Each of a column's names reads just that column's cell. Each of the four required names has a column,
+  which none of the other three reads.
 - Once a row is split into cells, reading it as a program fails only if its id is blank, and never
   because of a measurement.
 - If the waivers are accepted, each has the id, the checks and all the conditions of its entry. No two

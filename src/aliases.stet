@@ -1,15 +1,28 @@
 // The second names that `--column NAME=HEADING` gives to the log's columns.
 import unicode
 
+// A log needs a column for each of these.
+pub const required_names: List<Text> = [
+  "program", "integrated_loudness", "true_peak", "loudness_range",
+]
+
 pub type Aliases { pub readonly names_by_heading: Map<Text, Text> }
   claim every heading, name in @names_by_heading { heading != "" and name != "" }
   claim every heading, name in @names_by_heading {
     every other, other_name in @names_by_heading { other == heading or other_name != name }
   }
 
+  claim every heading, name in @names_by_heading {
+    if required_names.has(name) and required_names.has(heading) { name == heading }
+  }
+
 pub const no_aliases = Aliases { names_by_heading: Map() }
 
-pub type InvalidAlias = blank_side | repeated_name(name: Text) | repeated_heading(heading: Text)
+pub type InvalidAlias =
+  | blank_side
+  | repeated_name(name: Text)
+  | repeated_heading(heading: Text)
+  | both_required(name: Text, heading: Text)
 
 pub InvalidAlias is Shown {
   fn text(self) -> Text {
@@ -17,6 +30,8 @@ pub InvalidAlias is Shown {
       :blank_side => "--column takes NAME=HEADING, and neither side can be blank"
       :repeated_name(name) => "--column has the name {name} twice"
       :repeated_heading(heading) => "--column has the heading {heading} twice"
+      :both_required(name, heading) =>
+        "--column {name}={heading}: each of those two names needs a column of its own"
     }
   }
 }
@@ -32,6 +47,9 @@ pub fn read(options: [(Text, Text)]) -> Aliases {
     if name.is_empty() or heading.is_empty() { fail InvalidAlias.blank_side }
     if names.has(name) { fail InvalidAlias.repeated_name(name) }
     if names_by_heading.has(heading) { fail InvalidAlias.repeated_heading(heading) }
+    if name != heading and required_names.has(name) and required_names.has(heading) {
+      fail InvalidAlias.both_required(name, heading)
+    }
 
     names.add(name)
     names_by_heading[heading] = name

@@ -27,3 +27,14 @@ test "no heading is given twice, even as its own name" {
     (each("kind", "Category"), "Category "),
   ]) fails :repeated_heading("Category")
 }
+
+test "a required name can't be given to another one's column" {
+  required: List<Text> = ["program", "integrated_loudness", "true_peak", "loudness_range"]
+  (name, heading) = (each(required), each(required))
+  options: List<(Text, Text)> = [("genre", "Category"), (" {name}", "{heading} ")]
+  if name == heading {
+    expect read(options).names_by_heading.get(heading) == name
+  } else {
+    expect read(options) fails InvalidAlias.both_required(name, heading)
+  }
+}

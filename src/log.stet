@@ -1,7 +1,7 @@
 // Reads the measurement log, which is CSV with a header and one row for each program.
 import csv
 import unicode
-import ./aliases { Aliases, no_aliases }
+import ./aliases { Aliases, no_aliases, required_names }
 import ./checks { Check, Level, Measurement, Measurements }
 
 const id_column = "program"
@@ -123,8 +123,7 @@ fn read_header(row: [Text], aliases: Aliases, line: Size) -> List<Text> {
   }
 
   check_aliases(aliases, seen, line)
-  require_column(names, aliases, id_column, line)
-  for check in Check.all { require_column(names, aliases, check.name, line) }
+  for name in required_names { require_column(names, aliases, name, line) }
   names
 }
 
