@@ -283,6 +283,22 @@ test "a log that lacks a measurement's column is refused" with scenarios {
   })
 }
 
+test "two ditto marks don't hide a program" with scenarios {
+  lines = [
+    "{measured_columns},notes",
+    "ep-1,-23.0,-2.0,8.0,new mix",
+    "ep-2,-23.0,-2.0,8.0,\"",
+    "ep-3,-10.0,3.0,8.0,\"",
+  ]
+
+  with_example(() => {
+    expect run_on(lines, []) == refused(
+      "log.csv: line 3: a cell has a line break and enough commas for a whole row. "
+        + "Look for a stray quote"
+    )
+  })
+}
+
 test "a waiver's id can't have a comma" with scenarios {
   with_example(() => {
     expect run_on(
