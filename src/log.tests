@@ -193,3 +193,38 @@ test "blank rows and nameless columns change nothing, wherever they are" (filler
 
   expect read(rows.map(row => row.join(",")).join(each("\n", "\r\n"))) == read(plain)
 }
+
+table Remark | text: Str {
+  empty      | ""
+  plain      | "x"
+  quoted     | `"x, y"`
+  no_text    | `""`
+}
+
+test "two stray quotes, anywhere below the header, never hide a program" (
+  remarks: [(Remark, Remark); 3],
+  turn: u8,
+  has_crlf: Bool,
+) {
+  var rows: List<List<Text>> = [header.replace("\n", ",").split(',').map(cell => Text(cell))]
+  for number, (genre, unnamed) in remarks {
+    rows.push(["{number}", "0", "0", "0", genre.text, unnamed.text])
+  }
+
+  // Any column may come first.
+  first = Int(turn) % 6
+  ending = if has_crlf { "\r\n" } else { "\n" }
+  lines = rows.map(row => (row[first..] + row[..first]).join(",") + ending)
+  body = lines[1..].join("")
+  for start in 0..=body.size {
+    for end in start..=body.size {
+      programs = read("{lines[0]}{body[..start]}\"{body[start..end]}\"{body[end..]}") catch _ {
+        continue
+      }
+
+      expect programs.size == 3
+    }
+  }
+
+  expect read(lines.join("")).size == 3
+}
