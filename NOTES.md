@@ -1,7 +1,9 @@
 # Notes
 
 ## Open questions
-None.
+- Should the commas of a row's cells be added up, in looking for stray quotes? Each cell is counted
+  alone, as the ticket says. So two stray quotes can still hide a program if they enclose a properly
+  quoted cell that begins and ends with a comma, such as `","`, which splits what they swallow in two.
 
 ## Rules that must always hold
 1. A check passes exactly when the measurement is within its target's tolerance, bounds included.
@@ -28,6 +30,8 @@ None.
 13. One column is never taken for another: a name that would fit two columns refuses the run. So does
     a column that two of the four required names would read.
 14. Every file that's named in a run is used, or else the run is refused.
+15. Two stray quotes below the header never hide a program, so long as each line has as many cells as
+    the header. The open question above has the one known exception.
 
 ## Other rules
 - No targets are built in, so every run names a targets file.
@@ -38,6 +42,8 @@ None.
   the header, and columns with no name are skipped. Names and ids are case-sensitive.
 - A log is refused if two columns have the same name, a row isn't as long as the header, or a
   program's id is blank or repeated.
+- In the rule on stray quotes, a carriage return alone is a line break too, and the header's columns
+  include those with no name. That refusal comes before any other for the row's cells or length.
 - A HEADING in `--column` is looked for only in the log's header, and never among the other options'
   NAMEs. So the options can't be chained, or swap two headings.
 - A repeated NAME or HEADING is refused even if the two options are identical, or one of them only

@@ -43,6 +43,9 @@ They're all UTF-8, and example/ has samples of each. A run takes one file of eac
   `true_peak` and `loudness_range`, with measurements such as -23.4. Add any others that your
   conditions need. A blank cell is a missing field. A time needs its seconds and a zone, as in
   2027-07-01T00:30:00+02:00. If your meter heads its columns in another way, use `--column`, below.
+  Two stray quotes, such as ditto marks, would make one cell of the lines between them. So the log is
+  refused if any cell has both a line break and enough commas for a whole row, which is one fewer than
+  the header has columns.
 - **The targets** give each of those three checks a `target` and a `tolerance`, which applies on both
   sides, bounds included. With `"is_ceiling": true`, any lower measurement passes too. The example's
   numbers are only a sample.
@@ -223,6 +226,8 @@ The proofs stop at these:
   includes splitting a `--column` at its first `=`, and refusing a second `--targets` or `--profiles`.
 - **Which files and options are refused.** No proof says that a good one is accepted, so it's only
   tested that a log with an unmeasured program is, or one with a meter's headings.
+- **That two stray quotes hide no program.** The proofs count rows as CSV does, and not lines. NOTES.md
+  has a rare case that gets through.
 - **One cell's value:** reading it as a measurement, a number, a date, a time or true or false, and
   what a single comparison of that with a value comes to.
 - **The printed text** of a verdict and of the summary. The proofs say what each verdict is, and that

@@ -18,6 +18,7 @@ pub type Problem =
   | missing_column(name: Text)
   | missing_heading(name: Text, heading: Text)
   | name_in_use(name: Text, heading: Text)
+  | hidden_row
   | blank_id
   | repeated_id(id: Text, first_line: Size)
 
@@ -29,6 +30,8 @@ pub InvalidLog is Shown {
         "--column {name}={heading}: there's no column headed {heading}"
       :name_in_use(name, heading) =>
         "--column {name}={heading}: another column is already headed {name}"
+      :hidden_row =>
+        "a cell has a line break and enough commas for a whole row. Look for a stray quote"
       :blank_id => "the {id_column} cell is blank"
       :repeated_id(id, first_line) => "program {id} is already on line {first_line}"
     }
@@ -72,6 +75,11 @@ pub fn read(text: Str, aliases: Aliases = no_aliases) -> List<Program> {
     if reader.row.all(cell => unicode.trim(cell).is_empty()) { continue }
 
     line = reader.line
+    columns = if names.is_empty() { reader.row.size } else { names.size }
+    if reader.row.any(cell => could_hide_row(cell, columns)) {
+      fail InvalidLog { line, problem: :hidden_row }
+    }
+
     if names.is_empty() {
       names = read_header(reader.row, aliases, line)
       continue
@@ -99,6 +107,12 @@ pub fn read(text: Str, aliases: Aliases = no_aliases) -> List<Program> {
   }
 
   programs
+}
+
+// Two stray quotes, such as ditto marks, make one cell of all that's between them. The cell has to
+// be given untrimmed, since its line break may be at either end.
+fn could_hide_row(cell: Str, columns: Size) -> Bool {
+  (cell.has('\n') or cell.has('\r')) and cell.count(",") >= columns - 1
 }
 
 // Returns each column's heading, which is empty if it has none.

@@ -67,6 +67,36 @@ test "a short or long row, or a repeated column, is refused" {
   expect read("genre ,{header}") fails csv.ParseError { kind: :duplicate_column, .. }
 }
 
+test "a cell is refused just if it has a line break and the commas of a whole row" {
+  commas = each(0..=7)
+  line_break = each("", "\n", "\r\n", "\r")
+  text = ",".repeat(commas)
+  cell = each("\"{line_break}x{text}\"", "\"{text}{line_break}x\"", "\"x{text}{line_break}\"")
+
+  // There are six columns, and the cell is an id, in a column with no name, or a heading.
+  columns = header.replace("\n", ",")
+  above = "{columns}\nA,-23,-2,7,\"two\nlines\",\n"
+  (sheet, line) = each(
+    ("{above}{cell},-23,-2,7,,\n", 4),
+    ("{above}B,-23,-2,7,\"two\nlines\",{cell}\n", 4),
+    ("\n{columns}{cell}\nA,-23,-2,7,,\nB,-23,-2,7,,\n", 2),
+  )
+
+  if line_break != "" and commas >= 5 {
+    expect read(sheet) fails InvalidLog { line, problem: :hidden_row }
+  } else {
+    expect read(sheet).size == 2
+  }
+}
+
+test "a stray quote is blamed before the missing column or the short row that it causes" {
+  expect read("\"{header}A\",-23,-2,7,\n") fails InvalidLog { line: 1, problem: :hidden_row }
+  expect read("{header}A,\"-23,-2,7,\nB,-23,-2,7,\"\n") fails InvalidLog {
+    line: 2,
+    problem: :hidden_row,
+  }
+}
+
 // ## Second names
 
 fn read_with(text: Str, options: [(Text, Text)]) -> List<Program> {
