@@ -577,6 +577,43 @@ test "an unmeasured check reads the same under any target" with scenarios {
   })
 }
 
+test "a measurement that's out of range is a failure to fix, under any target" with scenarios {
+  lines = [
+    "{measured_columns},delivery,source",
+    "no-peak,-23.0,-999,8.0,tv,studio",
+    "reel,-999,-999,-999,tv,archive/1",
+    "edges,-150.0,-150.0,0.0,tv,archive/2",
+    "high,-23.0,150.0,150.1,tv,archive/3",
+    "past,-150.1,-999.04,-0.1,us,",
+  ]
+
+  entries = [entry("ARCHIVE-7", check_names, ["source starts_with 'archive'"])]
+  stdout = """
+    no-peak: FIX
+      true_peak is "-999", which is out of range: to fix
+    reel: FIX
+      integrated_loudness is "-999", which is out of range: to fix
+      true_peak is "-999", which is out of range: to fix
+      loudness_range is "-999", which is out of range: to fix
+    edges: WAIVED
+      integrated_loudness -150.0 LUFS (target -23.0 +/- 0.5): waived by ARCHIVE-7
+      loudness_range 0.0 LU (target 10.0 +/- 8.0): waived by ARCHIVE-7
+    high: FIX
+      true_peak 150.0 dBTP (ceiling -1.0 + 0.0): waived by ARCHIVE-7
+      loudness_range is "150.1", which is out of range: to fix
+    past: FIX under US
+      integrated_loudness is "-150.1", which is out of range: to fix
+      true_peak is "-999.04", which isn't a number in tenths: to fix
+      loudness_range is "-0.1", which is out of range: to fix
+    5 programs: 0 passed, 1 waived, 4 to fix
+
+    """
+
+  with_example(() => {
+    expect run_under([us], lines, entries) == CommandResult { exit_code: 1, stdout }
+  })
+}
+
 test "a profile that reads a measurement or has no targets is refused by name" with scenarios {
   lines = ["{measured_columns},delivery", "web,-16.0,-2.0,6.0,streaming"]
   loud = "(delivery = 'streaming') or (not (integrated_loudness < -18))"
