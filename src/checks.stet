@@ -47,6 +47,12 @@ pub fn Measurements.of(self, check: Check) -> Measurement {
   }
 }
 
+// Whether a meter could have measured this level, from -150.0 to 150.0. No loudness range is
+// negative.
+pub spec fn is_in_range(level: Level, check: Check) -> Bool {
+  -1500 <= level.units <= 1500 and if check is :loudness_range { level.units >= 0 }
+}
+
 pub spec fn is_within(measured: Level, house: Target) -> Bool {
   measured.units <= house.target.units + house.tolerance.units
     and (house.is_ceiling or measured.units >= house.target.units - house.tolerance.units)

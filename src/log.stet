@@ -292,7 +292,7 @@ spec fn are_cells(fields: Fields, names: [Text], aliases: Aliases, row: [Text]) 
     }
 }
 
-spec fn agrees_with_fields(program: Program) -> Bool {
+pub spec fn agrees_with_fields(program: Program) -> Bool {
   program.fields.get("program") == program.id and every check: Check {
     match program.measurements.of(check) {
       :level(level) => program.fields.get(check.name) is some(cell) and Level.read(cell) == level

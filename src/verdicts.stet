@@ -1,5 +1,5 @@
 // Decides each program's verdict: which checks fail, and which of those failures are waived.
-import ./checks { Check, Measurement }
+import ./checks { Check, Level, Measurement, is_in_range }
 import ./conditions { Condition, Gap }
 import ./log { Fields, Program }
 import ./profiles { Profile }
@@ -267,6 +267,26 @@ pub proof fn nothing_airs_unmeasured(
         failure.check == check and failure.outcome is :to_fix([])
       }
     }
+  }
+}
+
+// The harm to avoid: a meter's placeholder, such as -999, is passed or waived. So a check is left
+// to fix unless its cell in the log has a level in range. `log.read` claims what this requires.
+pub proof fn nothing_airs_on_a_placeholder(
+  program: Program,
+  targets: Standards,
+  waivers: [Waiver],
+  check: Check,
+) {
+  require log.agrees_with_fields(program)
+
+  claim if judge(program, targets, waivers) returns verdict {
+    (program.fields.get(check.name) is some(cell)
+        and Level.read(cell) is some(level)
+        and is_in_range(level, check))
+      or (verdict.status() is :fix and any failure in verdict.failures {
+        failure.check == check and failure.outcome is :to_fix([])
+      })
   }
 }
 
