@@ -6,8 +6,9 @@
   quoted cell that begins and ends with a comma, such as `","`, which splits what they swallow in two.
 
 ## Rules that must always hold
-1. A check passes exactly when the measurement is within its target's tolerance, bounds included.
-   A ceiling has no lower bound. If the target is unknown, it has to be within every possible one.
+1. A check passes exactly when it has a usable measurement within its target's tolerance, bounds
+   included. A ceiling has no lower bound. If the target is unknown, it has to be within every possible
+   one.
 2. A failure is waived only by a waiver that covers that check and whose every condition matches the
    program. The verdict cites that waiver.
 3. Missing information, including a missing time of day, never earns a waiver. A condition that can't
@@ -20,7 +21,7 @@
 7. Programs logged with the same day get the same answer from any comparison with a date, whatever
    their valid times and zones.
 8. A check with no usable measurement is never passed or waived, and never changes another program's
-   verdict.
+   verdict. A measurement that's out of range isn't usable.
 9. Missing information never gets a check passed or waived under the wrong target. Whatever a blank or
    unreadable field should have held, a check that passed would still pass, and a waived one would
    have the same target.
@@ -49,8 +50,10 @@
 - A repeated NAME or HEADING is refused even if the two options are identical, or one of them only
   gives a column its own heading.
 - A NAME that starts with a dash has to be joined to its option, as in `--column=-x=Notes`.
-- A condition reads a measurement's cell as it would any other. So -23.04 is a number there, though
-  it isn't a usable measurement.
+- A condition reads a measurement's cell as it would any other. So -23.04 and -999 are numbers there,
+  though they aren't usable measurements.
+- A measurement that isn't a number in tenths is reported as that, even if it's out of range too, as
+  -999.04 is.
 - A condition's column that the log doesn't have is a missing field, and not an error.
 - A missing field doesn't matter if the rest of its condition settles the answer, as a true side of
   an `or` does.

@@ -26,13 +26,16 @@ It exits with 0 if there's nothing to fix, 1 if there is, 2 if an argument or a 
 (and then prints no verdict), and 3 if the report couldn't be written. If its reader leaves early, as
 `head` does, it exits with 141.
 
-A measurement that's blank, or isn't a number in tenths, fails that check alone. No waiver applies to
-it, and the program's other checks are judged as usual.
+A measurement that's blank, isn't a number in tenths or is out of range fails that check alone, whatever
+its target. No waiver applies to it, and the program's other checks are judged as usual. The range is
+-150.0 to 150.0, or 0.0 to 150.0 for a loudness range, bounds included. **A placeholder within the
+range, such as -70.0 or -99.9, is taken for a measurement.**
 
 ```
 silent: FIX
   integrated_loudness is missing: to fix
   true_peak is "-inf", which isn't a number in tenths: to fix
+  loudness_range is "-999", which is out of range: to fix
 ```
 
 ## The files
@@ -161,6 +164,7 @@ These hold for every input, in any run that doesn't crash or run out of memory.
   which none of the other three reads.
 - Once a row is split into cells, reading it as a program fails only if its id is blank, and never
   because of a measurement.
+- A measurement is usable exactly when its cell was read as a number in tenths that's within the range.
 - If the waivers are accepted, each has the id, the checks and all the conditions of its entry. No two
   have the same id. A condition keeps every comparison that was parsed, joined in the same way, and
   none of those uses `<`, `<=`, `>` or `>=` on text.
@@ -194,10 +198,11 @@ none of the profiles'. **A comparison with text reads anything but a blank,** ev
 no note, so the program is judged by a later profile's targets or the house's.
 
 **Verdicts**
-- A check passes exactly when it has a measurement that's within its own target's tolerance, bounds
+- A check passes exactly when it has a usable measurement within its own target's tolerance, bounds
   included, or within every possible target's if that's unknown. A ceiling has no lower bound.
 - Each failing check is in the verdict exactly once, and no passing check is.
-- A check with no usable measurement is a failure to fix, with no notes, whatever the waivers say.
+- A check with no usable measurement is a failure to fix, with no notes, whatever the waivers say. So
+  a measurement that's out of range is never passed or waived.
 - A failure against a profile that isn't waivable is also left to fix, with no notes.
 - A measured failure whose target is unknown is never waived. It has one note for each undecided
   condition in its possible profiles, in order, and no other notes.

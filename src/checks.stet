@@ -5,10 +5,11 @@ import json { Json }
 pub type Level = Decimal(1)
 pub type Tolerance = Level where it >= 0, "can't be negative"
 
-pub table Check       | unit: Str {
-  integrated_loudness | "LUFS"
-  true_peak           | "dBTP"
-  loudness_range      | "LU"
+// Only a measurement from `lowest` to `highest` is usable. A target may be anything.
+pub table Check       | unit: Str | lowest: Level | highest: Level {
+  integrated_loudness | "LUFS"    | -150.0        | 150.0
+  true_peak           | "dBTP"    | -150.0        | 150.0
+  loudness_range      | "LU"      | 0.0           | 150.0
 }
 
 pub Check is Json
@@ -22,8 +23,8 @@ pub data Target {
 pub data Targets { integrated_loudness: Target, true_peak: Target, loudness_range: Target }
 pub Targets is Json
 
-// A meter writes -inf for a silent program, and leaves a blank when it fails.
-pub type Measurement = level(Level) | missing | unreadable(cell: Text)
+// A meter writes -inf for a silent program, and a blank or a number like -999 when it fails.
+pub type Measurement = level(Level) | missing | unreadable(cell: Text) | out_of_range(cell: Text)
 
 pub data Measurements {
   integrated_loudness: Measurement,

@@ -2,7 +2,7 @@
 import csv
 import unicode
 import ./aliases { Aliases, no_aliases, required_names }
-import ./checks { Check, Level, Measurement, Measurements }
+import ./checks { Check, Level, Measurement, Measurements, is_in_range }
 
 const id_column = "program"
 
@@ -198,7 +198,8 @@ fn read_program(take fields: Fields, line: Size) -> Program {
 
 fn read_measurement(fields: Fields, check: Check) -> Measurement {
   cell = fields.get(check.name) else return :missing
-  if Level.read(cell) is some(level) { :level(level) } else { :unreadable(cell) }
+  level = Level.read(cell) else return :unreadable(cell)
+  if check.lowest <= level <= check.highest { :level(level) } else { :out_of_range(cell) }
 }
 
 // ## What it means to have read a log
@@ -295,9 +296,14 @@ spec fn are_cells(fields: Fields, names: [Text], aliases: Aliases, row: [Text]) 
 pub spec fn agrees_with_fields(program: Program) -> Bool {
   program.fields.get("program") == program.id and every check: Check {
     match program.measurements.of(check) {
-      :level(level) => program.fields.get(check.name) is some(cell) and Level.read(cell) == level
+      :level(level) => program.fields.get(check.name) is some(cell)
+        and Level.read(cell) == level
+        and is_in_range(level, check)
       :missing => not program.fields.has(check.name)
       :unreadable(cell) => program.fields.get(check.name) == cell and Level.read(cell) is none
+      :out_of_range(cell) => program.fields.get(check.name) == cell
+        and Level.read(cell) is some(level)
+        and not is_in_range(level, check)
     }
   }
 }

@@ -53,6 +53,15 @@ test "a measurement is never guessed or rounded" {
     == if cell == "" { :missing } else { :unreadable(cell) }
 }
 
+test "a measurement is usable just within its range, bounds included" {
+  check = each(Check.all)
+  tenths = each(-9990, -1501, -1500, -999, -700, -1, 0, 1500, 1501, 9990)
+  level = Level.units(tenths)
+  is_usable = tenths.abs() <= 1500 and (tenths >= 0 or check is not :loudness_range)
+  expect read("{header}A,{level},{level},{level},\n")[0].measurements.of(check)
+    == if is_usable { :level(level) } else { :out_of_range("{level}") }
+}
+
 test "each program needs an id of its own" {
   expect read("{header} ,-23,-2,7,news\n") fails InvalidLog { line: 2, problem: :blank_id }
   expect read("{header}A,-23,-2,7,\nB,-23,-2,7,\nA ,-20,-2,7,\n") fails InvalidLog {

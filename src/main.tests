@@ -614,6 +614,22 @@ test "a measurement that's out of range is a failure to fix, under any target" w
   })
 }
 
+test "a target may be out of range, and still passes no such measurement" with scenarios {
+  far = profile("FAR", ["true"], [`"true_peak": {"target": -999.0, "tolerance": 1000.0}`])
+  stdout = """
+    real: PASS under FAR
+    placeholder: FIX under FAR
+      true_peak is "-999.0", which is out of range: to fix
+    2 programs: 1 passed, 0 waived, 1 to fix
+
+    """
+
+  with_example(() => {
+    expect run_under([far], [measured_columns, "real,-23,0.5,8", "placeholder,-23,-999.0,8"])
+      == CommandResult { exit_code: 1, stdout }
+  })
+}
+
 test "a profile that reads a measurement or has no targets is refused by name" with scenarios {
   lines = ["{measured_columns},delivery", "web,-16.0,-2.0,6.0,streaming"]
   loud = "(delivery = 'streaming') or (not (integrated_loudness < -18))"
@@ -916,6 +932,8 @@ table Fault | cell: Str {
   blank     | ""
   silent    | "-inf"
   too_fine  | "-0.95"
+  too_low   | "-999"
+  too_high  | "150.1"
 }
 
 data Row { offsets: [Offset; 3], faults: [Fault?; 3], genre: Genre, year: Year, cells: Cells }
@@ -986,7 +1004,8 @@ fn Preset.test(self, row: Row) -> (Bool?, Text) {
       none => (row.offsets[1] > 0, "")
       some(:blank) => (none, "true_peak is missing")
       some(:silent) => (none, `true_peak is "-inf", which isn't a number`)
-      some(:too_fine) => (true, "")
+      some(:too_fine | :too_high) => (true, "")
+      some(:too_low) => (false, "")
     }
     :music_or_old => match (row.genre, row.year) {
       (:music, _) | (_, :old) => (true, "")
@@ -1100,7 +1119,8 @@ fn model(rows: [Row], saved: [Saved], deliveries: [Delivery] = []) -> CommandRes
       if row.faults[check] is some(fault) {
         lines += "  {check_names[check]} is " + match fault {
           :blank => "missing: to fix\n"
-          else => "\"{fault.cell}\", which isn't a number in tenths: to fix\n"
+          :silent | :too_fine => "\"{fault.cell}\", which isn't a number in tenths: to fix\n"
+          :too_low | :too_high => "\"{fault.cell}\", which is out of range: to fix\n"
         }
 
         continue

@@ -40,6 +40,7 @@ fn describe_failure(failure: Failure) -> Text {
     :level(level) => "{level} {failure.check.unit} ({describe_choice(failure.target)})"
     :missing => "is missing"
     :unreadable(cell) => "is \"{cell}\", which isn't a number in tenths"
+    :out_of_range(cell) => "is \"{cell}\", which is out of range"
   }
 
   "{failure.check.name} {measured}: {outcome}"
