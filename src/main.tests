@@ -646,6 +646,22 @@ test "a profile that reads a measurement or has no targets is refused by name" w
   })
 }
 
+test "a quoted date or an empty text is refused, in a waiver or a profile" with scenarios {
+  lines = ["{measured_columns},aired,source", "morning,-30.0,-2.0,8.0,2027-06-30T10:00:00Z,studio"]
+  (condition, reason) = each(
+    ("aired != '2027-06-30'", "2027-06-30 would be compared as text. Write it without quotes"),
+    ("source starts_with ''", "the text after starts_with is empty"),
+  )
+
+  lax = profile("P", [condition], [`"integrated_loudness": {"target": -30.0, "tolerance": 1.0}`])
+  with_example(() => {
+    expect run_on(lines, [entry("W", ["integrated_loudness"], [condition])])
+      == refused("waivers.json: waiver W: condition `{condition}`: {reason}")
+    expect run_under([lax], lines)
+      == refused("profiles.json: profile P: condition `{condition}`: {reason}")
+  })
+}
+
 test "an empty list of profiles changes nothing, and a missing file is refused" with scenarios {
   with_example(() => {
     command = "{arguments} --profiles profiles.json"
