@@ -233,6 +233,42 @@ test "a cell with only a date can still settle a condition by its day" {
     == :undecided([:unreadable("x", "2027-06-30", :time)])
 }
 
+// ## Texts that would waive too much
+
+const frames: List<Text> = ["IT", "not IT", "true or IT", "false and (a or not (IT))"]
+
+// Expects `=`, `!=` and `in` to refuse the text if it's a date or a time without its quotes, and
+// otherwise to compare it as it is.
+fn expect_no_date_as_text(text: Str) {
+  bare = answer("x = {text}", [("x", "?")]) catch _ { Answer.unmet }
+  for form in ["x = IT", "IT = x", "not x != IT", "not IT != x", "x in ('a', IT, 7)"] {
+    comparison = form.replace("IT", "'{text}'")
+    if bare is :undecided([:unreadable(_, _, :date | :time)]) {
+      for frame in frames {
+        expect refusal(frame.replace("IT", comparison)).ends_with("Write it without quotes")
+      }
+    } else {
+      expect answer(comparison, [("x", text)]) == :met
+    }
+  }
+
+  for operator in ["starts_with", "contains", "like"] {
+    expect answer("x {operator} '{text}'", [("x", text)]) == :met
+  }
+}
+
+test "no date or time is compared as text" (at: TimeAndZone?) {
+  for day in days + ["2027-02-29", "2028-02-29", "2027-6-30", "20270630"] {
+    expect_no_date_as_text(day + (at.map(known => known.suffix()) else ""))
+  }
+}
+
+test "nor is one in any spelling, and what only resembles one is still text" {
+  day = each("2027-06-30", "2027-02-30", "9999-12-31")
+  hour = each("T18:00:00", "t18:00:00.5", " 18:00:00", "T18:00", "T24:00:00", "T23:59:60", "-b")
+  expect_no_date_as_text(day + hour + each("", "Z", "z", "-05:00", "+0530", "+14", "+24:00"))
+}
+
 // ## Conditions that are copied from a log
 
 type Piece = letter | digit | space | tab | no_break_space
@@ -273,6 +309,20 @@ test "a condition that's copied from a row is met by it, or is refused for a str
     expect answer_in_log("not {condition}", name, cell) == :unmet
   } else {
     expect unicode.trim(name) != name or unicode.trim(cell) != cell
+  }
+}
+
+test "no search for part of a text finds it in every cell" (pieces: List<Piece>) {
+  (operator, quote) = (each("starts_with", "contains"), each("'", `"`))
+  search = "x {operator} {quote}{spell(pieces)}{quote}"
+  if refusal(search) == "accepted" {
+    expect answer(search, [("x", "z")]) == :unmet
+  } else if pieces.is_empty() {
+    for frame in frames {
+      expect refusal(frame.replace("IT", search)) == "the text after {operator} is empty"
+    }
+  } else {
+    expect operator == "starts_with" and pieces[0] is :space | :tab | :no_break_space
   }
 }
 
