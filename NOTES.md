@@ -4,6 +4,8 @@
 - Should the commas of a row's cells be added up, in looking for stray quotes? Each cell is counted
   alone, as the ticket says. So two stray quotes can still hide a program if they enclose a properly
   quoted cell that begins and ends with a comma, such as `","`, which splits what they swallow in two.
+- Should `aired != '2027-06-30 10:00:00Z'` be refused, with a space in place of the T? A cell may be
+  written that way, but without its quotes it isn't a valid time in a condition, so it's still text.
 
 ## Rules that must always hold
 1. A check passes exactly when it has a usable measurement within its target's tolerance, bounds
@@ -32,7 +34,7 @@
     a column that two of the four required names would read.
 14. Every file that's named in a run is used, or else the run is refused.
 15. Two stray quotes below the header never hide a program, so long as each line has as many cells as
-    the header. The open question above has the one known exception.
+    the header. The first open question has the one known exception.
 
 ## Other rules
 - No targets are built in, so every run names a targets file.
@@ -75,6 +77,8 @@
 - A condition is also refused if it has a space that the log would drop: around a field's name, or
   around a text. The text after `contains` may have spaces at either end, and `starts_with`'s at its
   end.
+- A quoted time with no zone or no seconds isn't a valid time, so it's compared as text. An empty text
+  is accepted before `starts_with` or `contains`, and after `like`, where no cell matches it.
 - A profile's id and conditions are refused just as a waiver's are, so it needs at least one condition.
   One that names a measurement's column, by either name, is refused even in a part that can't matter.
 - A profile whose `targets` is left out, null or empty is refused by its id. A null in place of one

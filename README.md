@@ -148,6 +148,10 @@ condition such as `genre != 'news '` is refused. If a condition depends on a fie
 that can't be read as its kind of value, that waiver or profile doesn't apply, and a note names the
 field.
 
+Write a date or a time without quotes. A condition is refused if it has one in quotes beside `=` or `!=`
+or in an `in` list, as `aired != '2027-06-30'` does, since it would be compared as text. So is one with
+an empty text after `starts_with` or `contains`, which every cell would match.
+
 **Careful with `!=`.** A cell is missing only if it's blank, and `=`, `!=` and `in` keep case. So
 `genre != "news"` is met by `News`, `n/a` and `-`. List the values that you want instead, as in
 `genre in ("music", "drama")`.

@@ -35,7 +35,8 @@ pub type Answer = met | unmet | undecided(List<Gap>)
 
 pub data InvalidCondition { reason: Text }
 
-// Beyond bad syntax, this refuses a condition that no program's fields could decide.
+// Beyond bad syntax, this refuses a condition that no program's fields could decide, or whose text
+// is plainly a slip.
 pub fn parse(text: Str) -> Condition {
   claim if succeeds {
     result.text == text and any filters.parse(given, _) returned parsed {
@@ -111,6 +112,16 @@ fn bind_comparison(left: Operand, comparison: filters.Comparison, right: Operand
     }
   }
 
+  // As text, a day is unequal to every time on that day.
+  if comparison is :equal and value is :text(text) and spells_date_or_time(text) {
+    fail InvalidCondition { reason: "{text} would be compared as text. Write it without quotes" }
+  }
+
+  // Every cell would match it.
+  if comparison is :contains | :starts_with and right is :value(:text("")) {
+    fail InvalidCondition { reason: "the text after {comparison.name} is empty" }
+  }
+
   if comparison is :contains | :starts_with | :like and kind is not :text {
     fail InvalidCondition { reason: "{comparison.name} needs text in quotes" }
   }
@@ -133,6 +144,10 @@ fn has_stray_space(text: Str, comparison: filters.Comparison) -> Bool {
     :equal | :less | :at_most | :greater | :at_least | :like => unicode.trim(text) != text
   }
 }
+
+// Whether a condition could have the text without its quotes, as a date or a time. A cell may have
+// a space in place of the T, but a condition may not.
+fn spells_date_or_time(text: Str) -> Bool { written_day(text) is not none and not text.has(' ') }
 
 fn null_comparison() -> InvalidCondition {
   InvalidCondition { reason: "null can't be used, since a missing field decides nothing" }

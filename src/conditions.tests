@@ -102,11 +102,22 @@ test "a condition that no program could decide is refused" {
   expect refusal(each("`` = 1", "` ` in (1)")) == "a field's name can't be blank"
 }
 
+// Places in a condition for a comparison, even where it can't matter.
+const frames: List<Text> = ["IT", "not IT", "true or IT", "false and (a or not (IT))"]
+
 test "text is refused on either side of <, <=, > and >=, wherever that is in a condition" {
   (left, right) = each(("x", "'a'"), ("' 7'", "x"), ("x", "''"), (`"x"`, "7"), ("'a'", "'b'"))
   comparison = "{left} {each("<", "<=", ">", ">=")} {right}"
-  for frame in ["IT", "not IT", "true or IT", "false and (a or not (IT))"] {
+  for frame in frames {
     expect refusal(frame.replace("IT", comparison)).ends_with("a number or a date without quotes")
+  }
+}
+
+test "an empty text is refused only after starts_with or contains" {
+  expect refusal("x not {each("starts_with", "contains")} ''").ends_with("is empty")
+  expect answer("x != ''", [("x", "a")]) == :met
+  for condition in ["x = ''", "x in ('')", "x like ''", "'' starts_with x", "'' contains x"] {
+    expect answer(condition, [("x", "a")]) == :unmet
   }
 }
 
@@ -234,8 +245,6 @@ test "a cell with only a date can still settle a condition by its day" {
 }
 
 // ## Texts that would waive too much
-
-const frames: List<Text> = ["IT", "not IT", "true or IT", "false and (a or not (IT))"]
 
 // Expects `=`, `!=` and `in` to refuse the text if it's a date or a time without its quotes, and
 // otherwise to compare it as it is.

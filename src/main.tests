@@ -835,6 +835,35 @@ test "a profile may use either name" with scenarios {
   })
 }
 
+test "what only resembles a slip is read as usual" with scenarios {
+  lines = [
+    "{measured_columns},aired,reel,source,notes",
+    "morning,-30.0,-2.0,8.0,2027-06-30T10:00:00Z,2027-02-30,studio,\"1,2,3,4\n5,6,7,8\"",
+    "later,-30.0,-999,8.0,2027-07-01,7,tape,\"1,2,3,4,5,6,7,8\"",
+  ]
+
+  entries = [
+    entry("DAY", ["integrated_loudness"], ["aired starts_with '2027-06-30'"]),
+    entry("REEL", ["integrated_loudness"], ["reel = '2027-02-30'"]),
+    entry("LOW", ["integrated_loudness"], ["source != ''", "peak < -500"]),
+  ]
+
+  stdout = """
+    morning: WAIVED
+      integrated_loudness -30.0 LUFS (target -23.0 +/- 0.5): waived by DAY, REEL
+    later: FIX
+      integrated_loudness -30.0 LUFS (target -23.0 +/- 0.5): waived by LOW
+      true_peak is "-999", which is out of range: to fix
+    2 programs: 0 passed, 1 waived, 1 to fix
+
+    """
+
+  with_example(() => {
+    expect run_naming(["peak=true_peak", "program=program"], lines, entries)
+      == CommandResult { exit_code: 1, stdout }
+  })
+}
+
 test "a measurement can't choose a target by its other name" with scenarios {
   (option, heading) = each(("true_peak=Max TP", "Max TP"), ("Max TP=true_peak", "true_peak"))
   lines = [measured_columns.replace("true_peak", heading), "hot,-23.0,0.5,9.0"]
