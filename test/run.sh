@@ -47,12 +47,13 @@ expect_exit 1 "$PROGRAM" log.csv waivers.json --targets targets.json > out
 cmp expected out
 
 # A meter that fails on every tenth program changes no other verdict.
-awk -F, -v OFS=, 'NR > 1 && $5 % 10 == 9 { $2 = "-inf"; $3 = "" } 1' log.csv > faulty.csv
+awk -F, -v OFS=, 'NR > 1 && $5 % 10 == 9 { $2 = "-inf"; $3 = ""; $4 = -999 } 1' log.csv > faulty.csv
 awk '
   /^P[0-9]*9:/ {
     print $1, "FIX"
     print "  integrated_loudness is \"-inf\", which isn'"'"'t a number in tenths: to fix"
     print "  true_peak is missing: to fix"
+    print "  loudness_range is \"-999\", which is out of range: to fix"
     getline
     next
   }
@@ -62,6 +63,12 @@ awk '
 
 expect_exit 1 "$PROGRAM" faulty.csv waivers.json --targets targets.json > out
 cmp expected_faulty out
+
+# Two ditto marks are noticed, even with nearly the whole log between them.
+awk -F, -v OFS=, 'NR == 3 || NR == 100001 { $6 = "\"" } 1' log.csv > ditto.csv
+expect_exit 2 "$PROGRAM" ditto.csv waivers.json --targets targets.json > out
+grep -q 'line 3: .* stray quote' err
+[ ! -s out ]
 
 # Series 25 to 74 each have a profile, which the odd ones meet. No waiver applies from series 40 on.
 awk 'BEGIN {
