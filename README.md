@@ -47,7 +47,7 @@ They're all UTF-8, and example/ has samples of each. A run takes one file of eac
   conditions need. A blank cell is a missing field. A time needs its seconds and a zone, as in
   2027-07-01T00:30:00+02:00. If your meter heads its columns in another way, use `--column`, below.
   Two stray quotes, such as ditto marks, would make one cell of the lines between them. So the log is
-  refused if any cell has both a line break and enough commas for a whole row, which is one fewer than
+  refused if any cell has both a line break and enough commas for a whole row: at least one fewer than
   the header has columns.
 - **The targets** give each of those three checks a `target` and a `tolerance`, which applies on both
   sides, bounds included. With `"is_ceiling": true`, any lower measurement passes too. The example's
@@ -156,6 +156,16 @@ an empty text after `starts_with` or `contains`, which every cell would match.
 `genre != "news"` is met by `News`, `n/a` and `-`. List the values that you want instead, as in
 `genre in ("music", "drama")`.
 
+## Limits
+- A log that was cut short gets no warning if what's left is valid, so a last cell `news` that's cut to
+  `new` meets `genre != 'news'`, and a header alone reports 0 programs and exits with 0.
+- Text in a column with no name is skipped, which can hide a row that an unquoted comma has shifted, so
+  that a condition reads the wrong cell.
+- A waiver's limit, such as `integrated_loudness <= -21.0`, stays the same under a profile's target, so
+  a waiver that's meant only for the house's target needs a condition on the delivery too.
+- Each failure is tried against every value in an `in` list, so 100,000 failures take about 10 seconds
+  with a list of 1,000 ids, and ten times as long with 10,000.
+
 ## What's proved
 These hold for every input, in any run that doesn't crash or run out of memory.
 
@@ -246,9 +256,10 @@ The proofs stop at these:
 
 The tests draw conditions of every kind on rows with blank and garbled cells, and compare their
 answers, and whole runs with and without profiles, with a separate model of the spec. They also draw
-times, zones, unmeasured programs, waivers' ids, headings and second names, put stray spaces in
-conditions and blank rows in logs, damage the files, and run 100,000 programs and conditions of
-100,000 parts or more through the built command.
+times, zones, unmeasured programs, waivers' ids, headings, second names and repeated options. They put
+stray spaces, quoted dates and empty texts in conditions, and blank rows and stray quotes in logs,
+damage the files, and run 100,000 programs and conditions of 100,000 parts or more through the built
+command.
 
 The log is held in memory, at about 1 KB for a row like the example's, or 2 KB with the five
 `--column` options above. Each failure is tried against every waiver that covers it, so 100,000

@@ -1,4 +1,6 @@
 # Reviews
+The owner has answered all ten questions below. The slips in 1, 2, 6 and 10 are now refused, and the
+-999 of 8 is out of range. The rest are settled as built, and README.md gives those limits.
 
 ## 2027-01-07, at 10024a1
 **No bug was found.**
