@@ -1,12 +1,5 @@
 # Notes
 
-## Open questions
-- Should the commas of a row's cells be added up, in looking for stray quotes? Each cell is counted
-  alone, as the ticket says. So two stray quotes can still hide a program if they enclose a properly
-  quoted cell that begins and ends with a comma, such as `","`, which splits what they swallow in two.
-- Should `aired != '2027-06-30 10:00:00Z'` be refused, with a space in place of the T? A cell may be
-  written that way, but without its quotes it isn't a valid time in a condition, so it's still text.
-
 ## Rules that must always hold
 1. A check passes exactly when it has a usable measurement within its target's tolerance, bounds
    included. A ceiling has no lower bound. If the target is unknown, it has to be within every possible
@@ -34,7 +27,7 @@
     a column that two of the four required names would read.
 14. Every file that's named in a run is used, or else the run is refused.
 15. Two stray quotes below the header never hide a program, so long as each line has as many cells as
-    the header. The first open question has the one known exception.
+    the header. README.md's limits give the one known exception.
 
 ## Other rules
 - No targets are built in, so every run names a targets file.

@@ -161,6 +161,11 @@ an empty text after `starts_with` or `contains`, which every cell would match.
   `new` meets `genre != 'news'`, and a header alone reports 0 programs and exits with 0.
 - Text in a column with no name is skipped, which can hide a row that an unquoted comma has shifted, so
   that a condition reads the wrong cell.
+- In looking for stray quotes, each cell's commas are counted alone. So two stray quotes can still hide
+  a program if they enclose a properly quoted cell that begins and ends with a comma, such as `","`.
+- A quoted time with a space for its T, as in `aired != '2027-06-30 10:00:00Z'`, isn't refused. It's
+  compared as text, so the same instant in any other spelling is unequal to it.
+- `source like '%'` is accepted, and is met by every program that has a source.
 - A waiver's limit, such as `integrated_loudness <= -21.0`, stays the same under a profile's target, so
   a waiver that's meant only for the house's target needs a condition on the delivery too.
 - Each failure is tried against every value in an `in` list, so 100,000 failures take about 10 seconds
@@ -245,8 +250,8 @@ The proofs stop at these:
   includes splitting a `--column` at its first `=`, and refusing a second `--targets` or `--profiles`.
 - **Which files and options are refused.** No proof says that a good one is accepted, so it's only
   tested that a log with an unmeasured program is, or one with a meter's headings.
-- **That two stray quotes hide no program.** The proofs count rows as CSV does, and not lines. NOTES.md
-  has a rare case that gets through.
+- **That two stray quotes hide no program.** The proofs count rows as CSV does, and not lines. The limits
+  above have a rare case that gets through.
 - **One cell's value:** reading it as a measurement, a number, a date, a time or true or false, and
   what a single comparison of that with a value comes to.
 - **The printed text** of a verdict and of the summary. The proofs say what each verdict is, and that
