@@ -2,6 +2,7 @@
 import shlex
 import server/scenarios { CommandResult, run_command, write_file }
 import ./formulas { Cells, Column, Formula }
+import ./samples { json_list, profile_json, waiver_json }
 
 const example_log: Str = embed "../example/log.csv"
 const example_waivers: Str = embed "../example/waivers.json"
@@ -105,15 +106,10 @@ test "a condition is refused if it has spaces that the log would drop" with scen
 
 const measured_columns = "program,integrated_loudness,true_peak,loudness_range"
 
-fn entry(id: Str, covered: List<Text>, conditions: List<Text>) -> Text {
-  checks_part = "\"checks\":{json.encode(covered)}"
-  "\{\"id\":{json.quote(id)},{checks_part},\"conditions\":{json.encode(conditions)}}"
-}
-
 // Runs the command on a log of these lines, with these waivers.
 fn run_on(lines: [Text], entries: [Text]) -> CommandResult {
   write_file("log.csv", lines.join("\n") + "\n")
-  write_file("waivers.json", "[{entries.join(",")}]")
+  write_file("waivers.json", json_list(entries))
   run_command(arguments)
 }
 
@@ -122,15 +118,15 @@ test "a number or a date in quotes can't be put in order" with scenarios {
   with_example(() => {
     expect run_on(
       [measured_columns, "quiet-peak,-25.0,-2.0,8.0"],
-      [entry("PEAK-1", ["integrated_loudness"], [`true_peak > "-1.0"`])],
+      [waiver_json("PEAK-1", ["integrated_loudness"], [`true_peak > "-1.0"`])],
     ) == refused("waivers.json: waiver PEAK-1: condition `true_peak > \"-1.0\"`: {advice}")
 
     june = "live or not ('2027-06-30' >= aired)"
     expect run_on(
       ["{measured_columns},live,aired", "match,-23.0,-2.0,8.0,true,2027-06-30"],
       [
-        entry("OK-1", ["integrated_loudness"], ["live"]),
-        entry("JUNE-2", ["loudness_range"], [june]),
+        waiver_json("OK-1", ["integrated_loudness"], ["live"]),
+        waiver_json("JUNE-2", ["loudness_range"], [june]),
       ],
     ) == refused("waivers.json: waiver JUNE-2: condition `{june}`: {advice}")
   })
@@ -149,11 +145,11 @@ test "a date means the whole day that's written in the cell" with scenarios {
   ]
 
   entries = [
-    entry("UNTIL", ["integrated_loudness"], ["aired <= 2027-06-30"]),
-    entry("AFTER", ["integrated_loudness"], ["aired > 2027-06-30"]),
-    entry("ON", ["integrated_loudness"], ["aired = 2027-06-30"]),
-    entry("BEFORE", ["integrated_loudness"], ["2027-06-30 > aired"]),
-    entry("LISTED", ["integrated_loudness"], ["aired in (2027-06-29, 2027-07-01)"]),
+    waiver_json("UNTIL", ["integrated_loudness"], ["aired <= 2027-06-30"]),
+    waiver_json("AFTER", ["integrated_loudness"], ["aired > 2027-06-30"]),
+    waiver_json("ON", ["integrated_loudness"], ["aired = 2027-06-30"]),
+    waiver_json("BEFORE", ["integrated_loudness"], ["2027-06-30 > aired"]),
+    waiver_json("LISTED", ["integrated_loudness"], ["aired in (2027-06-29, 2027-07-01)"]),
   ]
 
   stdout = """
@@ -186,8 +182,8 @@ test "a time in a condition needs a time in the cell" with scenarios {
   ]
 
   entries = [
-    entry("DAYTIME", ["integrated_loudness"], ["aired < 2027-06-30T18:00:00Z"]),
-    entry("JUNE", ["loudness_range"], ["aired <= 2027-06-30"]),
+    waiver_json("DAYTIME", ["integrated_loudness"], ["aired < 2027-06-30T18:00:00Z"]),
+    waiver_json("JUNE", ["loudness_range"], ["aired <= 2027-06-30"]),
   ]
 
   daytime = "waiver DAYTIME can't decide `aired < 2027-06-30T18:00:00Z`"
@@ -224,7 +220,10 @@ test "an unmeasured check is a failure to fix, and the rest are judged as usual"
     "loud,-20.0,-2.0,8.0",
   ]
 
-  entries = [entry("ALL", check_names, ["true"]), entry("MUSIC", check_names, ["genre = 'music'"])]
+  entries = [
+    waiver_json("ALL", check_names, ["true"]),
+    waiver_json("MUSIC", check_names, ["genre = 'music'"]),
+  ]
   stdout = """
     news: PASS
     silent: FIX
@@ -257,7 +256,9 @@ test "a condition reads an unmeasured cell as it would any other" with scenarios
     "bulletin,-25.0,-6.0,8.0,news",
   ]
 
-  entries = [entry("HEADROOM", ["integrated_loudness"], ["true_peak < -3.0", "genre != 'news'"])]
+  entries = [
+    waiver_json("HEADROOM", ["integrated_loudness"], ["true_peak < -3.0", "genre != 'news'"]),
+  ]
   stdout = """
     no-peak: FIX
       {too_quiet}: to fix
@@ -303,7 +304,7 @@ test "a waiver's id can't have a comma" with scenarios {
   with_example(() => {
     expect run_on(
       [measured_columns, "news,-25.0,-2.0,8.0"],
-      [entry("A, B", ["integrated_loudness"], ["true"])],
+      [waiver_json("A, B", ["integrated_loudness"], ["true"])],
     )
       == refused(
         "waivers.json: waiver A, B: its id has a comma, so it would be cited like two waivers"
@@ -321,27 +322,21 @@ test "a missing file or option exits with 2" with scenarios {
 
 // ## Profiles
 
-fn profile(id: Str, conditions: List<Text>, targets: [Str], is_waivable: Bool? = none) -> Text {
-  ban = if is_waivable is some(flag) { "\"is_waivable\":{flag}," } else { "" }
-  rest = "{ban}\"targets\":\{{targets.join(",")}}"
-  "\{\"id\":{json.quote(id)},\"conditions\":{json.encode(conditions)},{rest}}"
-}
-
 // Runs the command on a log of these lines, with these profiles and waivers.
 fn run_under(saved: [Text], lines: [Text], entries: [Text] = []) -> CommandResult {
   write_file("log.csv", lines.join("\n") + "\n")
-  write_file("waivers.json", "[{entries.join(",")}]")
-  write_file("profiles.json", "[{saved.join(",")}]")
+  write_file("waivers.json", json_list(entries))
+  write_file("profiles.json", json_list(saved))
   run_command("{arguments} --profiles profiles.json")
 }
 
-const stream = profile(
+const stream = profile_json(
   "STREAM",
   ["delivery = 'streaming'"],
   [`"integrated_loudness": {"target": -16.0, "tolerance": 1.0}`],
 )
 
-const us = profile(
+const us = profile_json(
   "US",
   ["delivery = 'us'"],
   [
@@ -388,18 +383,18 @@ test "each delivery is held to its own profile's targets" with scenarios {
 test "each check takes the first profile that gives it a target, and the program's line names them"
     with scenarios {
   saved: List<Text> = [
-    profile(
+    profile_json(
       "ADVERT",
       ["genre = 'advert'", "seconds <= 120"],
       [`"loudness_range": {"target": 8.0, "tolerance": 0.0, "is_ceiling": true}`],
     ),
-    profile(
+    profile_json(
       "PODCAST",
       ["delivery = 'streaming'", "genre = 'talk'"],
       [`"integrated_loudness": {"target": -19.0, "tolerance": 1.0}`],
     ),
     stream,
-    profile("REST", ["true"], [`"loudness_range": {"target": 10.0, "tolerance": 10.0}`]),
+    profile_json("REST", ["true"], [`"loudness_range": {"target": 10.0, "tolerance": 10.0}`]),
   ]
   lines = [
     "{measured_columns},delivery,genre,seconds",
@@ -408,7 +403,7 @@ test "each check takes the first profile that gives it a target, and the program
     "long-advert,-23.0,-2.0,19.0,broadcast,advert,121",
     "concert,-15.0,-2.0,20.1,streaming,music,",
   ]
-  entries = [entry("STREAM", ["loudness_range"], ["genre = 'music'"])]
+  entries = [waiver_json("STREAM", ["loudness_range"], ["genre = 'music'"])]
   stdout = """
     trailer: PASS under ADVERT, STREAM
     chat: PASS under PODCAST, REST
@@ -428,7 +423,7 @@ test "a profile's failure is waived as usual, unless it allows no waiver" with s
   saved: List<Text> = [
     stream,
     us,
-    profile(
+    profile_json(
       "CINEMA",
       ["delivery = 'cinema'"],
       [`"true_peak": {"target": -3.0, "tolerance": 1.0}`],
@@ -443,7 +438,7 @@ test "a profile's failure is waived as usual, unless it allows no waiver" with s
     "lost-us,-27.0,-3.0,19.0,us,",
     "old-film,-23.0,-4.1,6.0,cinema,archive/3",
   ]
-  entries = [entry("ARCHIVE-7", check_names, ["source starts_with 'archive'"])]
+  entries = [waiver_json("ARCHIVE-7", check_names, ["source starts_with 'archive'"])]
   stdout = """
     old-web: WAIVED under STREAM
       integrated_loudness -18.0 LUFS (STREAM target -16.0 +/- 1.0): waived by ARCHIVE-7
@@ -474,7 +469,7 @@ test "a check with an unknown target has to meet every possible one, and can't b
   saved: List<Text> = [
     stream,
     us,
-    profile(
+    profile_json(
       "ADVERT",
       ["genre = 'advert'", "seconds <= 120"],
       [`"loudness_range": {"target": 8.0, "tolerance": 0.0, "is_ceiling": true}`],
@@ -488,7 +483,7 @@ test "a check with an unknown target has to meet every possible one, and can't b
     "flat-advert,-23.0,-2.0,1.9,broadcast,advert,",
     "unlabelled,-16.0,-2.0,8.1,streaming,,0:30",
   ]
-  entries = [entry("ANY", check_names, ["true"])]
+  entries = [waiver_json("ANY", check_names, ["true"])]
   stdout = """
     no-delivery: FIX
       integrated_loudness -23.0 LUFS (target unknown): to fix
@@ -520,13 +515,13 @@ test "a check with an unknown target has to meet every possible one, and can't b
 
 test "a profile that applies after an open one takes the house's place" with scenarios {
   saved: List<Text> = [
-    profile(
+    profile_json(
       "STREAM-NEW",
       ["delivery = 'streaming'", "aired >= 2027-07-01T06:00:00Z"],
       [`"integrated_loudness": {"target": -15.0, "tolerance": 1.0}`],
     ),
     stream,
-    profile("LIVE", ["live"], [`"integrated_loudness": {"target": -23.0, "tolerance": 1.0}`]),
+    profile_json("LIVE", ["live"], [`"integrated_loudness": {"target": -23.0, "tolerance": 1.0}`]),
   ]
   lines = [
     "{measured_columns},delivery,aired,live",
@@ -560,7 +555,7 @@ test "a profile that applies after an open one takes the house's place" with sce
 test "an unmeasured check reads the same under any target" with scenarios {
   saved: List<Text> = [stream, us]
   lines = ["{measured_columns},delivery", "silent-us,-inf,,6.0,us", "silent,,-inf,6.0,"]
-  entries = [entry("ANY", check_names, ["true"])]
+  entries = [waiver_json("ANY", check_names, ["true"])]
   stdout = """
     silent-us: FIX under US
       integrated_loudness is "-inf", which isn't a number in tenths: to fix
@@ -587,7 +582,7 @@ test "a measurement that's out of range is a failure to fix, under any target" w
     "past,-150.1,-999.04,-0.1,us,",
   ]
 
-  entries = [entry("ARCHIVE-7", check_names, ["source starts_with 'archive'"])]
+  entries = [waiver_json("ARCHIVE-7", check_names, ["source starts_with 'archive'"])]
   stdout = """
     no-peak: FIX
       true_peak is "-999", which is out of range: to fix
@@ -615,7 +610,7 @@ test "a measurement that's out of range is a failure to fix, under any target" w
 }
 
 test "a target may be out of range, and still passes no such measurement" with scenarios {
-  far = profile("FAR", ["true"], [`"true_peak": {"target": -999.0, "tolerance": 1000.0}`])
+  far = profile_json("FAR", ["true"], [`"true_peak": {"target": -999.0, "tolerance": 1000.0}`])
   stdout = """
     real: PASS under FAR
     placeholder: FIX under FAR
@@ -633,15 +628,18 @@ test "a target may be out of range, and still passes no such measurement" with s
 test "a profile that reads a measurement or has no targets is refused by name" with scenarios {
   lines = ["{measured_columns},delivery", "web,-16.0,-2.0,6.0,streaming"]
   loud = "(delivery = 'streaming') or (not (integrated_loudness < -18))"
-  sounds_loud =
-    profile("SOUNDS-LOUD", [loud], [`"integrated_loudness": {"target": -16.0, "tolerance": 1.0}`])
+  sounds_loud = profile_json(
+    "SOUNDS-LOUD",
+    [loud],
+    [`"integrated_loudness": {"target": -16.0, "tolerance": 1.0}`],
+  )
   with_example(() => {
     expect run_under([us, sounds_loud], lines) == refused(
       "profiles.json: profile SOUNDS-LOUD: condition `{loud}`: "
         + "it reads integrated_loudness, and a measurement can't choose a target"
     )
 
-    expect run_under([stream, profile("HOLLOW", ["delivery = 'us'"], [])], lines)
+    expect run_under([stream, profile_json("HOLLOW", ["delivery = 'us'"], [])], lines)
       == refused("profiles.json: profile HOLLOW: it has no targets")
   })
 }
@@ -653,9 +651,13 @@ test "a quoted date or an empty text is refused, in a waiver or a profile" with 
     ("source starts_with ''", "the text after starts_with is empty"),
   )
 
-  lax = profile("P", [condition], [`"integrated_loudness": {"target": -30.0, "tolerance": 1.0}`])
+  lax = profile_json(
+    "P",
+    [condition],
+    [`"integrated_loudness": {"target": -30.0, "tolerance": 1.0}`],
+  )
   with_example(() => {
-    expect run_on(lines, [entry("W", ["integrated_loudness"], [condition])])
+    expect run_on(lines, [waiver_json("W", ["integrated_loudness"], [condition])])
       == refused("waivers.json: waiver W: condition `{condition}`: {reason}")
     expect run_under([lax], lines)
       == refused("profiles.json: profile P: condition `{condition}`: {reason}")
@@ -681,7 +683,10 @@ test "a second file of profiles or targets is refused, even if it's the same one
 
   with_example(() => {
     write_file("log.csv", lines.join("\n"))
-    write_file("waivers.json", "[{entry("A-7", check_names, ["source starts_with 'archive'"])}]")
+    write_file(
+      "waivers.json",
+      "[{waiver_json("A-7", check_names, ["source starts_with 'archive'"])}]",
+    )
     write_file("us.json", "[{us}]")
     write_file("stream.json", "[{stream}]")
     expect run_command("{arguments} {more}") == refused("{option} was given twice (see --help)")
@@ -722,8 +727,8 @@ fn run_naming(
   saved: [Text] = [],
 ) -> CommandResult {
   write_file("log.csv", lines.join("\n") + "\n")
-  write_file("waivers.json", "[{entries.join(",")}]")
-  write_file("profiles.json", "[{saved.join(",")}]")
+  write_file("waivers.json", json_list(entries))
+  write_file("profiles.json", json_list(saved))
   under = if saved.is_empty() { "" } else { " --profiles profiles.json" }
   columns = options.map(option => " --column {shlex.join([option])}")
   run_command("{arguments}{under}{columns.join("")}")
@@ -770,8 +775,8 @@ test "a waiver may use either name, and its note uses the same one" with scenari
   ]
 
   entries = [
-    entry("HOUSE", ["true_peak"], ["genre = 'sport'", "true_peak <= -0.5"]),
-    entry("METER", ["true_peak"], ["`Category` = 'sport'", "`Max TP` <= -0.5"]),
+    waiver_json("HOUSE", ["true_peak"], ["genre = 'sport'", "true_peak <= -0.5"]),
+    waiver_json("METER", ["true_peak"], ["`Category` = 'sport'", "`Max TP` <= -0.5"]),
   ]
 
   stdout = """
@@ -799,7 +804,7 @@ test "a note has both names if its condition does" with scenarios {
     outcome = run_naming(
       ["year=Made"],
       ["{measured_columns},Made", "old,-25.0,-2.0,9.0,"],
-      [entry("W", ["integrated_loudness"], [both])],
+      [waiver_json("W", ["integrated_loudness"], [both])],
     )
 
     expect outcome.stdout.lines()[2]
@@ -809,7 +814,10 @@ test "a note has both names if its condition does" with scenarios {
 
 test "a profile may use either name" with scenarios {
   loudness = `"integrated_loudness": {"target": -24.0, "tolerance": 2.0}`
-  saved: List<Text> = [stream, profile("US", ["outlet = 'us'"], [loudness], is_waivable: false)]
+  saved: List<Text> = [
+    stream,
+    profile_json("US", ["outlet = 'us'"], [loudness], is_waivable: false),
+  ]
   lines = [
     "{measured_columns},outlet",
     "web,-16.0,-2.0,9.0,streaming",
@@ -843,9 +851,9 @@ test "what only resembles a slip is read as usual" with scenarios {
   ]
 
   entries = [
-    entry("DAY", ["integrated_loudness"], ["aired starts_with '2027-06-30'"]),
-    entry("REEL", ["integrated_loudness"], ["reel = '2027-02-30'"]),
-    entry("LOW", ["integrated_loudness"], ["source != ''", "peak < -500"]),
+    waiver_json("DAY", ["integrated_loudness"], ["aired starts_with '2027-06-30'"]),
+    waiver_json("REEL", ["integrated_loudness"], ["reel = '2027-02-30'"]),
+    waiver_json("LOW", ["integrated_loudness"], ["source != ''", "peak < -500"]),
   ]
 
   stdout = """
@@ -867,7 +875,7 @@ test "what only resembles a slip is read as usual" with scenarios {
 test "a measurement can't choose a target by its other name" with scenarios {
   (option, heading) = each(("true_peak=Max TP", "Max TP"), ("Max TP=true_peak", "true_peak"))
   lines = [measured_columns.replace("true_peak", heading), "hot,-23.0,0.5,9.0"]
-  hot = profile("HOT", ["`Max TP` > 0"], [`"true_peak": {"target": 0.5, "tolerance": 0.5}`])
+  hot = profile_json("HOT", ["`Max TP` > 0"], [`"true_peak": {"target": 0.5, "tolerance": 0.5}`])
   with_example(() => {
     expect run_naming([option], lines, [], [hot]) == refused(
       "profiles.json: profile HOT: condition ``Max TP` > 0`: "
@@ -1226,10 +1234,10 @@ fn waivers_file(saved: [Saved]) -> Text {
     }
 
     if covered.is_empty() { continue }
-    entries.push(entry("W{number}", covered, waiver.rules().map(rule => rule.text())))
+    entries.push(waiver_json("W{number}", covered, waiver.rules().map(rule => rule.text())))
   }
 
-  "[{entries.join(",")}]"
+  json_list(entries)
 }
 
 fn profiles_file(deliveries: [Delivery]) -> Text {
@@ -1249,10 +1257,10 @@ fn profiles_file(deliveries: [Delivery]) -> Text {
 
     if targets.is_empty() { continue }
     conditions = delivery.rules().map(rule => rule.text())
-    entries.push(profile("D{number}", conditions, targets, delivery.is_waivable))
+    entries.push(profile_json("D{number}", conditions, targets, delivery.is_waivable))
   }
 
-  "[{entries.join(",")}]"
+  json_list(entries)
 }
 
 const model_targets = `
@@ -1405,7 +1413,7 @@ test "a citation reads back as just the waivers that it cites" (
   with_example(() => {
     outcome = run_on(
       [measured_columns, "news,-25.0,-2.0,8.0"],
-      ids.map(id => entry(id, ["integrated_loudness"], ["true"])),
+      ids.map(id => waiver_json(id, ["integrated_loudness"], ["true"])),
     )
 
     if outcome.exit_code == 2 {

@@ -1,24 +1,27 @@
-const peak = `{"true_peak": {"target": -2.0, "tolerance": 0.5}}`
+import ./samples { json_list, profile_json }
 
-fn entry(id: Str, texts: List<Text>, targets: Str = peak) -> Text {
-  "\{\"id\": {json.quote(id)}, \"conditions\": {json.encode(texts)}, \"targets\": {targets}}"
+const peak = `"true_peak": {"target": -2.0, "tolerance": 0.5}`
+
+fn read_entries(entries: [Text], options: [(Text, Text)] = []) -> List<Profile> {
+  read(json_list(entries), aliases.read(options))
 }
 
 fn with_member(object: Str, member: Str) -> Text { "{object.trim_suffix("}")}, {member}}" }
 
 test "profiles keep their order and every condition, and are waivable unless they say not" {
-  strict = with_member(entry("US", ["a", "b"]), `"is_waivable": false`)
-  profiles = read("[{strict}, {entry(" EU ", ["true"])}]")
+  strict = profile_json("US", ["a", "b"], [peak], is_waivable: false)
+  profiles = read_entries([strict, profile_json(" EU ", ["true"], [peak])])
   expect profiles.map(profile => profile.id) == ["US", "EU"]
   expect profiles.map(profile => profile.is_waivable) == [false, true]
   expect profiles[0].conditions.map(condition => condition.text) == ["a", "b"]
 }
 
-test "there may be no profiles" { expect read("[]").is_empty() }
+test "there may be no profiles" { expect read_entries([]).is_empty() }
 
 test "a profile has a target for just the checks that it names" {
   named = each(Check.all)
-  targets = read("[{entry("P", ["true"], peak.replace("true_peak", named.name))}]")[0].targets
+  targets =
+    read_entries([profile_json("P", ["true"], [peak.replace("true_peak", named.name)])])[0].targets
   for check in Check.all {
     expect targets.of(check)
       == if check == named { some(Target { target: -2.0, tolerance: 0.5 }) } else { none }
@@ -26,25 +29,37 @@ test "a profile has a target for just the checks that it names" {
 }
 
 test "each profile needs an id of its own, with no comma" {
-  expect read("[{entry("P", ["a"])}, {entry(each("P", " P "), ["b"])}]") fails InvalidProfile {
+  twin = profile_json(each("P", " P "), ["b"], [peak])
+  expect read_entries([profile_json("P", ["a"], [peak]), twin]) fails InvalidProfile {
     id: "P",
     problem: :repeated_id,
   }
 
-  expect read("[{entry("A, B", ["a"])}]") fails InvalidProfile { id: "A, B", problem: :comma_in_id }
-  expect read("[{entry(" ", ["a"])}]") fails json.Error { path: "[0].id", .. }
+  expect read_entries([profile_json("A, B", ["a"], [peak])]) fails InvalidProfile {
+    id: "A, B",
+    problem: :comma_in_id,
+  }
+
+  expect read_entries([profile_json(" ", ["a"], [peak])]) fails json.Error { path: "[0].id", .. }
 }
 
 test "a profile with no targets is refused by its id" {
-  hollow =
-    each(entry("P", ["a"], "\{}"), entry("P", ["a"], "null"), `{"id":"P","conditions":["a"]}`)
-  expect read("[{hollow}]") fails InvalidProfile { id: "P", problem: :no_targets }
+  hollow = each(
+    profile_json("P", ["a"], []),
+    `{"id":"P","conditions":["a"],"targets":null}`,
+    `{"id":"P","conditions":["a"]}`,
+  )
+  expect read_entries([hollow]) fails InvalidProfile { id: "P", problem: :no_targets }
 }
 
 test "conditions are refused as a waiver's are" {
-  expect read("[{entry("P", [])}]") fails InvalidProfile { id: "P", problem: :no_conditions }
+  expect read_entries([profile_json("P", [], [peak])]) fails InvalidProfile {
+    id: "P",
+    problem: :no_conditions,
+  }
+
   bad = each("b =", "genre = music", "year < '1990'", "genre != 'news '")
-  expect read("[{entry("P", ["a", bad])}]") fails InvalidProfile {
+  expect read_entries([profile_json("P", ["a", bad], [peak])]) fails InvalidProfile {
     id: "P",
     problem: :bad_condition(_, _),
   }
@@ -55,7 +70,7 @@ test "a measurement is refused wherever a condition reads it" {
   comparison = each("X < -18", "-18 = `X`", "X not in (1, 2)", "X contains 'inf'", "X")
   frame = each("IT", "not IT", "true or IT", "false and (a or not (IT))")
   condition = frame.replace("IT", comparison.replace("X", check.name))
-  expect read("[{entry("P", ["a", condition])}]") fails InvalidProfile {
+  expect read_entries([profile_json("P", ["a", condition], [peak])]) fails InvalidProfile {
     id: "P",
     problem: :reads_measurement(_, _),
   }
@@ -64,19 +79,20 @@ test "a measurement is refused wherever a condition reads it" {
 test "a measurement is refused under its column's other name too" {
   check = each(Check.all)
   measured: (Text, Text) = each((check.name, "Meter 1"), ("Meter 1", check.name))
-  in_force = aliases.read([("genre", "Category"), measured])
+  options: List<(Text, Text)> = [("genre", "Category"), measured]
   condition = each("`Meter 1` < 0", "true or not (`Meter 1` in (1, 2))", "{check.name} < 0")
-  expect read("[{entry("P", ["a", condition])}]", in_force) fails InvalidProfile {
+  expect read_entries([profile_json("P", ["a", condition], [peak])], options) fails InvalidProfile {
     id: "P",
     problem: :reads_measurement(_, _),
   }
 
-  expect read("[{entry("P", ["genre = 'a'", "Category = 'Meter 1'"])}]", in_force).size == 1
+  harmless = profile_json("P", ["genre = 'a'", "Category = 'Meter 1'"], [peak])
+  expect read_entries([harmless], options).size == 1
 }
 
 test "a text or another column that only resembles a measurement is accepted" {
   condition = each("fault = 'true_peak'", "true_peak_limit < 0", "True_Peak < 0", "program = 'a'")
-  expect read("[{entry("P", [condition])}]").size == 1
+  expect read_entries([profile_json("P", [condition], [peak])]).size == 1
 }
 
 test "a target is refused as it is in the targets file" {
@@ -91,15 +107,16 @@ test "a target is refused as it is in the targets file" {
     "null",
   )
 
-  targets = with_member(peak, "\"loudness_range\": {mistake}")
-  expect read("[{entry("P", ["a"], targets)}]") fails json.Error { .. }
+  targets = [peak, "\"loudness_range\": {mistake}"]
+  expect read_entries([profile_json("P", ["a"], targets)]) fails json.Error { .. }
 }
 
 test "an unknown name, a repeated name or a null is refused" {
   extra = each(`"waivable": false`, `"conditions": ["true"]`, `"is_waivable": null`)
-  expect read("[{with_member(entry("P", ["a"]), extra)}]") fails json.Error { .. }
+  entry = with_member(profile_json("P", ["a"], [peak]), extra)
+  expect read_entries([entry]) fails json.Error { .. }
   for name in ["peak", "true_peak"] {
-    targets = with_member(peak, "\"{name}\": \{\"target\": 0, \"tolerance\": 0}")
-    expect read("[{entry("P", ["a"], targets)}]") fails json.Error { .. }
+    targets = [peak, "\"{name}\": \{\"target\": 0, \"tolerance\": 0}"]
+    expect read_entries([profile_json("P", ["a"], targets)]) fails json.Error { .. }
   }
 }
