@@ -106,11 +106,21 @@ test "a condition is refused if it has spaces that the log would drop" with scen
 
 const measured_columns = "program,integrated_loudness,true_peak,loudness_range"
 
-// Runs the command on a log of these lines, with these waivers.
-fn run_on(lines: [Text], entries: [Text]) -> CommandResult {
+// Runs the command on a log of these lines. It's given `--profiles` only if there are any, and a
+// `--column` for each of the aliases.
+fn run_on(
+  lines: [Str],
+  waivers: [Text] = [],
+  profiles: [Text] = [],
+  aliases: [Str] = [],
+) -> CommandResult {
   write_file("log.csv", lines.join("\n") + "\n")
-  write_file("waivers.json", json_list(entries))
-  run_command(arguments)
+  write_file("waivers.json", json_list(waivers))
+  write_file("profiles.json", json_list(profiles))
+  var command = Text(arguments)
+  if not profiles.is_empty() { command += " --profiles profiles.json" }
+  for alias in aliases { command += " --column {shlex.join([alias])}" }
+  run_command(command)
 }
 
 test "a number or a date in quotes can't be put in order" with scenarios {
@@ -144,7 +154,7 @@ test "a date means the whole day that's written in the cell" with scenarios {
     "eve,-25.0,-2.0,8.0,2027-06-29T23:59:59Z",
   ]
 
-  entries = [
+  waivers = [
     waiver_json("UNTIL", ["integrated_loudness"], ["aired <= 2027-06-30"]),
     waiver_json("AFTER", ["integrated_loudness"], ["aired > 2027-06-30"]),
     waiver_json("ON", ["integrated_loudness"], ["aired = 2027-06-30"]),
@@ -168,7 +178,7 @@ test "a date means the whole day that's written in the cell" with scenarios {
     """
 
   with_example(() => {
-    expect run_on(lines, entries) == CommandResult { exit_code: 0, stdout }
+    expect run_on(lines, waivers) == CommandResult { exit_code: 0, stdout }
   })
 }
 
@@ -181,7 +191,7 @@ test "a time in a condition needs a time in the cell" with scenarios {
     "bad-hour,-25.0,-2.0,25.0,2027-06-30T27:00:00Z",
   ]
 
-  entries = [
+  waivers = [
     waiver_json("DAYTIME", ["integrated_loudness"], ["aired < 2027-06-30T18:00:00Z"]),
     waiver_json("JUNE", ["loudness_range"], ["aired <= 2027-06-30"]),
   ]
@@ -206,7 +216,7 @@ test "a time in a condition needs a time in the cell" with scenarios {
     """
 
   with_example(() => {
-    expect run_on(lines, entries) == CommandResult { exit_code: 1, stdout }
+    expect run_on(lines, waivers) == CommandResult { exit_code: 1, stdout }
   })
 }
 
@@ -220,7 +230,7 @@ test "an unmeasured check is a failure to fix, and the rest are judged as usual"
     "loud,-20.0,-2.0,8.0",
   ]
 
-  entries = [
+  waivers = [
     waiver_json("ALL", check_names, ["true"]),
     waiver_json("MUSIC", check_names, ["genre = 'music'"]),
   ]
@@ -244,7 +254,7 @@ test "an unmeasured check is a failure to fix, and the rest are judged as usual"
     """
 
   with_example(() => {
-    expect run_on(lines, entries) == CommandResult { exit_code: 1, stdout }
+    expect run_on(lines, waivers) == CommandResult { exit_code: 1, stdout }
   })
 }
 
@@ -256,7 +266,7 @@ test "a condition reads an unmeasured cell as it would any other" with scenarios
     "bulletin,-25.0,-6.0,8.0,news",
   ]
 
-  entries = [
+  waivers = [
     waiver_json("HEADROOM", ["integrated_loudness"], ["true_peak < -3.0", "genre != 'news'"]),
   ]
   stdout = """
@@ -273,13 +283,13 @@ test "a condition reads an unmeasured cell as it would any other" with scenarios
     """
 
   with_example(() => {
-    expect run_on(lines, entries) == CommandResult { exit_code: 1, stdout }
+    expect run_on(lines, waivers) == CommandResult { exit_code: 1, stdout }
   })
 }
 
 test "a log that lacks a measurement's column is refused" with scenarios {
   with_example(() => {
-    expect run_on(["program,integrated_loudness,loudness_range", "news,-23.0,8.0"], [])
+    expect run_on(["program,integrated_loudness,loudness_range", "news,-23.0,8.0"])
       == refused("log.csv: line 1: there's no column named true_peak")
   })
 }
@@ -293,7 +303,7 @@ test "two ditto marks don't hide a program" with scenarios {
   ]
 
   with_example(() => {
-    expect run_on(lines, []) == refused(
+    expect run_on(lines) == refused(
       "log.csv: line 3: a cell has a line break and enough commas for a whole row. "
         + "Look for a stray quote"
     )
@@ -322,14 +332,6 @@ test "a missing file or option exits with 2" with scenarios {
 
 // ## Profiles
 
-// Runs the command on a log of these lines, with these profiles and waivers.
-fn run_under(saved: [Text], lines: [Text], entries: [Text] = []) -> CommandResult {
-  write_file("log.csv", lines.join("\n") + "\n")
-  write_file("waivers.json", json_list(entries))
-  write_file("profiles.json", json_list(saved))
-  run_command("{arguments} --profiles profiles.json")
-}
-
 const stream = profile_json(
   "STREAM",
   ["delivery = 'streaming'"],
@@ -347,7 +349,7 @@ const us = profile_json(
 )
 
 test "each delivery is held to its own profile's targets" with scenarios {
-  saved: List<Text> = [stream, us]
+  profiles: List<Text> = [stream, us]
   lines = [
     "{measured_columns},delivery",
     "news,-23.5,-1.0,6.0,broadcast",
@@ -376,13 +378,13 @@ test "each delivery is held to its own profile's targets" with scenarios {
     """
 
   with_example(() => {
-    expect run_under(saved, lines) == CommandResult { exit_code: 1, stdout }
+    expect run_on(lines, profiles: profiles) == CommandResult { exit_code: 1, stdout }
   })
 }
 
 test "each check takes the first profile that gives it a target, and the program's line names them"
     with scenarios {
-  saved: List<Text> = [
+  profiles: List<Text> = [
     profile_json(
       "ADVERT",
       ["genre = 'advert'", "seconds <= 120"],
@@ -403,7 +405,7 @@ test "each check takes the first profile that gives it a target, and the program
     "long-advert,-23.0,-2.0,19.0,broadcast,advert,121",
     "concert,-15.0,-2.0,20.1,streaming,music,",
   ]
-  entries = [waiver_json("STREAM", ["loudness_range"], ["genre = 'music'"])]
+  waivers = [waiver_json("STREAM", ["loudness_range"], ["genre = 'music'"])]
   stdout = """
     trailer: PASS under ADVERT, STREAM
     chat: PASS under PODCAST, REST
@@ -415,12 +417,12 @@ test "each check takes the first profile that gives it a target, and the program
     """
 
   with_example(() => {
-    expect run_under(saved, lines, entries) == CommandResult { exit_code: 0, stdout }
+    expect run_on(lines, waivers, profiles) == CommandResult { exit_code: 0, stdout }
   })
 }
 
 test "a profile's failure is waived as usual, unless it allows no waiver" with scenarios {
-  saved: List<Text> = [
+  profiles: List<Text> = [
     stream,
     us,
     profile_json(
@@ -438,7 +440,7 @@ test "a profile's failure is waived as usual, unless it allows no waiver" with s
     "lost-us,-27.0,-3.0,19.0,us,",
     "old-film,-23.0,-4.1,6.0,cinema,archive/3",
   ]
-  entries = [waiver_json("ARCHIVE-7", check_names, ["source starts_with 'archive'"])]
+  waivers = [waiver_json("ARCHIVE-7", check_names, ["source starts_with 'archive'"])]
   stdout = """
     old-web: WAIVED under STREAM
       integrated_loudness -18.0 LUFS (STREAM target -16.0 +/- 1.0): waived by ARCHIVE-7
@@ -460,13 +462,13 @@ test "a profile's failure is waived as usual, unless it allows no waiver" with s
     """
 
   with_example(() => {
-    expect run_under(saved, lines, entries) == CommandResult { exit_code: 1, stdout }
+    expect run_on(lines, waivers, profiles) == CommandResult { exit_code: 1, stdout }
   })
 }
 
 test "a check with an unknown target has to meet every possible one, and can't be waived"
     with scenarios {
-  saved: List<Text> = [
+  profiles: List<Text> = [
     stream,
     us,
     profile_json(
@@ -483,7 +485,7 @@ test "a check with an unknown target has to meet every possible one, and can't b
     "flat-advert,-23.0,-2.0,1.9,broadcast,advert,",
     "unlabelled,-16.0,-2.0,8.1,streaming,,0:30",
   ]
-  entries = [waiver_json("ANY", check_names, ["true"])]
+  waivers = [waiver_json("ANY", check_names, ["true"])]
   stdout = """
     no-delivery: FIX
       integrated_loudness -23.0 LUFS (target unknown): to fix
@@ -509,12 +511,12 @@ test "a check with an unknown target has to meet every possible one, and can't b
     """
 
   with_example(() => {
-    expect run_under(saved, lines, entries) == CommandResult { exit_code: 1, stdout }
+    expect run_on(lines, waivers, profiles) == CommandResult { exit_code: 1, stdout }
   })
 }
 
 test "a profile that applies after an open one takes the house's place" with scenarios {
-  saved: List<Text> = [
+  profiles: List<Text> = [
     profile_json(
       "STREAM-NEW",
       ["delivery = 'streaming'", "aired >= 2027-07-01T06:00:00Z"],
@@ -548,14 +550,14 @@ test "a profile that applies after an open one takes the house's place" with sce
     """
 
   with_example(() => {
-    expect run_under(saved, lines) == CommandResult { exit_code: 1, stdout }
+    expect run_on(lines, profiles: profiles) == CommandResult { exit_code: 1, stdout }
   })
 }
 
 test "an unmeasured check reads the same under any target" with scenarios {
-  saved: List<Text> = [stream, us]
+  profiles: List<Text> = [stream, us]
   lines = ["{measured_columns},delivery", "silent-us,-inf,,6.0,us", "silent,,-inf,6.0,"]
-  entries = [waiver_json("ANY", check_names, ["true"])]
+  waivers = [waiver_json("ANY", check_names, ["true"])]
   stdout = """
     silent-us: FIX under US
       integrated_loudness is "-inf", which isn't a number in tenths: to fix
@@ -568,7 +570,7 @@ test "an unmeasured check reads the same under any target" with scenarios {
     """
 
   with_example(() => {
-    expect run_under(saved, lines, entries) == CommandResult { exit_code: 1, stdout }
+    expect run_on(lines, waivers, profiles) == CommandResult { exit_code: 1, stdout }
   })
 }
 
@@ -582,7 +584,7 @@ test "a measurement that's out of range is a failure to fix, under any target" w
     "past,-150.1,-999.04,-0.1,us,",
   ]
 
-  entries = [waiver_json("ARCHIVE-7", check_names, ["source starts_with 'archive'"])]
+  waivers = [waiver_json("ARCHIVE-7", check_names, ["source starts_with 'archive'"])]
   stdout = """
     no-peak: FIX
       true_peak is "-999", which is out of range: to fix
@@ -605,7 +607,7 @@ test "a measurement that's out of range is a failure to fix, under any target" w
     """
 
   with_example(() => {
-    expect run_under([us], lines, entries) == CommandResult { exit_code: 1, stdout }
+    expect run_on(lines, waivers, [us]) == CommandResult { exit_code: 1, stdout }
   })
 }
 
@@ -620,7 +622,7 @@ test "a target may be out of range, and still passes no such measurement" with s
     """
 
   with_example(() => {
-    expect run_under([far], [measured_columns, "real,-23,0.5,8", "placeholder,-23,-999.0,8"])
+    expect run_on([measured_columns, "real,-23,0.5,8", "placeholder,-23,-999.0,8"], profiles: [far])
       == CommandResult { exit_code: 1, stdout }
   })
 }
@@ -634,12 +636,12 @@ test "a profile that reads a measurement or has no targets is refused by name" w
     [`"integrated_loudness": {"target": -16.0, "tolerance": 1.0}`],
   )
   with_example(() => {
-    expect run_under([us, sounds_loud], lines) == refused(
+    expect run_on(lines, profiles: [us, sounds_loud]) == refused(
       "profiles.json: profile SOUNDS-LOUD: condition `{loud}`: "
         + "it reads integrated_loudness, and a measurement can't choose a target"
     )
 
-    expect run_under([stream, profile_json("HOLLOW", ["delivery = 'us'"], [])], lines)
+    expect run_on(lines, profiles: [stream, profile_json("HOLLOW", ["delivery = 'us'"], [])])
       == refused("profiles.json: profile HOLLOW: it has no targets")
   })
 }
@@ -659,7 +661,7 @@ test "a quoted date or an empty text is refused, in a waiver or a profile" with 
   with_example(() => {
     expect run_on(lines, [waiver_json("W", ["integrated_loudness"], [condition])])
       == refused("waivers.json: waiver W: condition `{condition}`: {reason}")
-    expect run_under([lax], lines)
+    expect run_on(lines, profiles: [lax])
       == refused("profiles.json: profile P: condition `{condition}`: {reason}")
   })
 }
@@ -719,23 +721,8 @@ test "the example of profiles gives the report that README.md shows" with scenar
 
 // ## A meter's own headings
 
-// Runs the command with a `--column` for each option, and with these profiles if there are any.
-fn run_naming(
-  options: [Str],
-  lines: [Str],
-  entries: [Text] = [],
-  saved: [Text] = [],
-) -> CommandResult {
-  write_file("log.csv", lines.join("\n") + "\n")
-  write_file("waivers.json", json_list(entries))
-  write_file("profiles.json", json_list(saved))
-  under = if saved.is_empty() { "" } else { " --profiles profiles.json" }
-  columns = options.map(option => " --column {shlex.join([option])}")
-  run_command("{arguments}{under}{columns.join("")}")
-}
-
 test "a meter's log is read by its own headings, and reported by the checks' names" with scenarios {
-  options: List<Str> = [
+  aliases: List<Str> = [
     "program=Clip Name",
     "integrated_loudness=I (LUFS)",
     "true_peak=Max TP",
@@ -761,8 +748,8 @@ test "a meter's log is read by its own headings, and reported by the checks' nam
     """
 
   with_example(() => {
-    expect run_naming(options, lines) == CommandResult { exit_code: 1, stdout }
-    expect run_naming(options.reversed(), lines) == CommandResult { exit_code: 1, stdout }
+    expect run_on(lines, aliases: aliases) == CommandResult { exit_code: 1, stdout }
+    expect run_on(lines, aliases: aliases.reversed()) == CommandResult { exit_code: 1, stdout }
   })
 }
 
@@ -774,7 +761,7 @@ test "a waiver may use either name, and its note uses the same one" with scenari
     "unlabeled,-23.0,-0.6,9.0,",
   ]
 
-  entries = [
+  waivers = [
     waiver_json("HOUSE", ["true_peak"], ["genre = 'sport'", "true_peak <= -0.5"]),
     waiver_json("METER", ["true_peak"], ["`Category` = 'sport'", "`Max TP` <= -0.5"]),
   ]
@@ -793,7 +780,7 @@ test "a waiver may use either name, and its note uses the same one" with scenari
     """
 
   with_example(() => {
-    expect run_naming(["genre=Category", "true_peak=Max TP"], lines, entries)
+    expect run_on(lines, waivers, aliases: ["genre=Category", "true_peak=Max TP"])
       == CommandResult { exit_code: 1, stdout }
   })
 }
@@ -801,10 +788,10 @@ test "a waiver may use either name, and its note uses the same one" with scenari
 test "a note has both names if its condition does" with scenarios {
   both = "year < 1990 or Made > 2020"
   with_example(() => {
-    outcome = run_naming(
-      ["year=Made"],
+    outcome = run_on(
       ["{measured_columns},Made", "old,-25.0,-2.0,9.0,"],
       [waiver_json("W", ["integrated_loudness"], [both])],
+      aliases: ["year=Made"],
     )
 
     expect outcome.stdout.lines()[2]
@@ -814,7 +801,7 @@ test "a note has both names if its condition does" with scenarios {
 
 test "a profile may use either name" with scenarios {
   loudness = `"integrated_loudness": {"target": -24.0, "tolerance": 2.0}`
-  saved: List<Text> = [
+  profiles: List<Text> = [
     stream,
     profile_json("US", ["outlet = 'us'"], [loudness], is_waivable: false),
   ]
@@ -838,7 +825,7 @@ test "a profile may use either name" with scenarios {
     """
 
   with_example(() => {
-    expect run_naming(["delivery=outlet"], lines, [], saved)
+    expect run_on(lines, profiles: profiles, aliases: ["delivery=outlet"])
       == CommandResult { exit_code: 1, stdout }
   })
 }
@@ -850,7 +837,7 @@ test "what only resembles a slip is read as usual" with scenarios {
     "later,-30.0,-999,8.0,2027-07-01,7,tape,\"1,2,3,4,5,6,7,8\"",
   ]
 
-  entries = [
+  waivers = [
     waiver_json("DAY", ["integrated_loudness"], ["aired starts_with '2027-06-30'"]),
     waiver_json("REEL", ["integrated_loudness"], ["reel = '2027-02-30'"]),
     waiver_json("LOW", ["integrated_loudness"], ["source != ''", "peak < -500"]),
@@ -867,7 +854,7 @@ test "what only resembles a slip is read as usual" with scenarios {
     """
 
   with_example(() => {
-    expect run_naming(["peak=true_peak", "program=program"], lines, entries)
+    expect run_on(lines, waivers, aliases: ["peak=true_peak", "program=program"])
       == CommandResult { exit_code: 1, stdout }
   })
 }
@@ -877,7 +864,7 @@ test "a measurement can't choose a target by its other name" with scenarios {
   lines = [measured_columns.replace("true_peak", heading), "hot,-23.0,0.5,9.0"]
   hot = profile_json("HOT", ["`Max TP` > 0"], [`"true_peak": {"target": 0.5, "tolerance": 0.5}`])
   with_example(() => {
-    expect run_naming([option], lines, [], [hot]) == refused(
+    expect run_on(lines, profiles: [hot], aliases: [option]) == refused(
       "profiles.json: profile HOT: condition ``Max TP` > 0`: "
         + "it reads true_peak, and a measurement can't choose a target"
     )
@@ -895,7 +882,7 @@ test "a name ends at the first =, loses its spaces, and may be its own heading" 
     "news,-22.5,-22.1,-2.0,9.0",
   ]
   with_example(() => {
-    expect run_naming([" integrated_loudness = I (gate=-10) ", "program=program"], lines)
+    expect run_on(lines, aliases: [" integrated_loudness = I (gate=-10) ", "program=program"])
       == one_pass
   })
 }
@@ -910,7 +897,7 @@ test "a name may start with a dash, if it's joined to the option" with scenarios
 test "one column can't be given to two checks" with scenarios {
   lines = ["program,integrated_loudness,TP,loudness_range", "a,-23.0,3.0,8.0"]
   with_example(() => {
-    expect run_naming(["true_peak=integrated_loudness"], lines) == refused(
+    expect run_on(lines, aliases: ["true_peak=integrated_loudness"]) == refused(
       "--column true_peak=integrated_loudness: each of those two names needs a column of its own"
     )
   })
@@ -920,31 +907,29 @@ test "a --column that's malformed or repeats another is refused" with scenarios 
   lines = ["{measured_columns},Category", "news,-23.0,-2.0,9.0,news"]
   with_example(() => {
     for option in ["Category", "", "=Category", "="] {
-      expect run_naming([option], lines) == refused("--column takes NAME=VALUE (see --help)")
+      expect run_on(lines, aliases: [option]) == refused("--column takes NAME=VALUE (see --help)")
     }
 
     for option in [" =Category", "genre=", "genre= "] {
-      expect run_naming([option], lines)
+      expect run_on(lines, aliases: [option])
         == refused("--column takes NAME=HEADING, and neither side can be blank")
     }
 
-    expect run_naming(["genre=Category", "kind=Category"], lines)
+    expect run_on(lines, aliases: ["genre=Category", "kind=Category"])
       == refused("--column has the heading Category twice")
-    expect run_naming(["genre=Category", "genre =program"], lines)
+    expect run_on(lines, aliases: ["genre=Category", "genre =program"])
       == refused("--column has the name genre twice")
   })
 }
 
 test "a --column that doesn't suit the header is refused" with scenarios {
   with_example(() => {
-    expect run_naming(
-      ["genre=CATEGORY"],
-      ["{measured_columns},Category", "news,-23.0,-2.0,9.0,news"],
-    ) == refused("log.csv: line 1: --column genre=CATEGORY: there's no column headed CATEGORY")
-    expect run_naming(
-      ["true_peak=Max TP"],
-      ["{measured_columns},Max TP", "news,-23.0,-2.0,9.0,0.4"],
-    )
+    expect run_on(["{measured_columns},Category", "news,-23.0,-2.0,9.0,news"], aliases: [
+      "genre=CATEGORY",
+    ]) == refused("log.csv: line 1: --column genre=CATEGORY: there's no column headed CATEGORY")
+    expect run_on(["{measured_columns},Max TP", "news,-23.0,-2.0,9.0,0.4"], aliases: [
+      "true_peak=Max TP",
+    ])
       == refused(
         "log.csv: line 1: --column true_peak=Max TP: another column is already headed true_peak"
       )
@@ -1001,7 +986,7 @@ table Preset   | text: Str {
 
 type Rule = preset(Preset) | drawn(Formula)
 
-data Saved { covers: [Bool; 3], first: Rule, second: Rule? }
+data DrawnWaiver { covers: [Bool; 3], first: Rule, second: Rule? }
 
 const check_names: List<Text> = ["integrated_loudness", "true_peak", "loudness_range"]
 const target_tenths = [-230, -10, 100]
@@ -1011,7 +996,7 @@ fn tenths(n: Int) -> Text {
   "{if n < 0 { "-" } else { "" }}{n.abs() / 10}.{n.abs() % 10}"
 }
 
-fn Saved.rules(self) -> List<Rule> {
+fn DrawnWaiver.rules(self) -> List<Rule> {
   if @second is some(second) { [@first, second] } else { [@first] }
 }
 
@@ -1071,9 +1056,9 @@ fn Preset.test(self, row: Row) -> (Bool?, Text) {
 }
 
 // Returns what's said of a failing check, after its measurement.
-fn model_outcome(row: Row, check: Int, saved: [Saved]) -> Text {
+fn model_outcome(row: Row, check: Int, waivers: [DrawnWaiver]) -> Text {
   var cited = List<Text>(), notes = ""
-  for number, waiver in saved {
+  for number, waiver in waivers {
     if not waiver.covers[check] { continue }
     if waiver.rules().all(rule => rule.test(row).0 == true) { cited.push("W{number}") }
     for rule in waiver.rules() {
@@ -1098,45 +1083,45 @@ fn Aim.text(self, check: Int) -> Text {
   "{word} {tenths(target_tenths[check] + @shift)} {sign} {tenths(@tolerance)}"
 }
 
-data Delivery { aims: [Aim?; 3], first: Rule, second: Rule?, is_waivable: Bool }
+data DrawnProfile { aims: [Aim?; 3], first: Rule, second: Rule?, is_waivable: Bool }
 
 // A profile can't read a measurement, so it has another rule in place of that one.
-fn Delivery.rules(self) -> List<Rule> {
+fn DrawnProfile.rules(self) -> List<Rule> {
   drawn: List<Rule> = if @second is some(second) { [@first, second] } else { [@first] }
   drawn.map(rule => if rule is :preset(:hot) { Rule.preset(:old) } else { rule })
 }
 
-fn Delivery.applies(self, row: Row) -> Bool { @rules().all(rule => rule.test(row).0 == true) }
+fn DrawnProfile.applies(self, row: Row) -> Bool { @rules().all(rule => rule.test(row).0 == true) }
 
 // The numbers of the profiles that give the check a target, and aren't ruled out.
-fn candidates(row: Row, check: Int, deliveries: [Delivery]) -> List<Int> {
+fn candidates(row: Row, check: Int, profiles: [DrawnProfile]) -> List<Int> {
   var numbers = List<Int>()
-  for number, delivery in deliveries {
-    is_ruled_out = delivery.rules().any(rule => rule.test(row).0 == false)
-    if delivery.aims[check] is not none and not is_ruled_out { numbers.push(number) }
+  for number, profile in profiles {
+    is_ruled_out = profile.rules().any(rule => rule.test(row).0 == false)
+    if profile.aims[check] is not none and not is_ruled_out { numbers.push(number) }
   }
 
   numbers
 }
 
 // Returns what's said of a measured check after its unit, or none if it passes.
-fn model_failure(row: Row, check: Int, saved: [Saved], deliveries: [Delivery]) -> Text? {
+fn model_failure(row: Row, check: Int, waivers: [DrawnWaiver], profiles: [DrawnProfile]) -> Text? {
   offset = row.offsets[check]
-  numbers = candidates(row, check, deliveries)
-  sure = numbers.find_where(number => deliveries[number].applies(row))
+  numbers = candidates(row, check, profiles)
+  sure = numbers.find_where(number => profiles[number].applies(row))
   possible = if sure is some(at) { numbers[..at + 1] } else { numbers[..] }
-  var aims = possible.filter_map(number => deliveries[number].aims[check])
+  var aims = possible.filter_map(number => profiles[number].aims[check])
   if sure is none { aims.push(Aim {}) }
   if aims.all(aim => aim.accepts(offset)) { return none }
 
   if numbers.is_empty() {
-    return "({aims[0].text(check)}): {model_outcome(row, check, saved)}"
+    return "({aims[0].text(check)}): {model_outcome(row, check, waivers)}"
   }
 
   if sure == 0 {
     return "(D{numbers[0]} {aims[0].text(check)}): "
-      + if deliveries[numbers[0]].is_waivable {
-        model_outcome(row, check, saved)
+      + if profiles[numbers[0]].is_waivable {
+        model_outcome(row, check, waivers)
       } else {
         "to fix, no waiver allowed\n"
       }
@@ -1144,7 +1129,7 @@ fn model_failure(row: Row, check: Int, saved: [Saved], deliveries: [Delivery]) -
 
   var text = "(target unknown): to fix\n"
   for number in possible {
-    for rule in deliveries[number].rules() {
+    for rule in profiles[number].rules() {
       (none, lacking) = rule.test(row) else continue
       text += "    note: profile D{number} can't decide `{rule.text()}`: {lacking}\n"
     }
@@ -1154,17 +1139,17 @@ fn model_failure(row: Row, check: Int, saved: [Saved], deliveries: [Delivery]) -
 }
 
 // Returns what follows the status on the program's line.
-fn model_under(row: Row, deliveries: [Delivery]) -> Text {
+fn model_under(row: Row, profiles: [DrawnProfile]) -> Text {
   var named = List<Text>()
-  for number, delivery in deliveries {
-    is_first = [0, 1, 2].any(check => candidates(row, check, deliveries).first() == number)
-    if is_first and delivery.applies(row) { named.push("D{number}") }
+  for number, profile in profiles {
+    is_first = [0, 1, 2].any(check => candidates(row, check, profiles).first() == number)
+    if is_first and profile.applies(row) { named.push("D{number}") }
   }
 
   if named.is_empty() { "" } else { " under {named.join(", ")}" }
 }
 
-fn model(rows: [Row], saved: [Saved], deliveries: [Delivery] = []) -> CommandResult {
+fn model(rows: [Row], waivers: [DrawnWaiver], profiles: [DrawnProfile] = []) -> CommandResult {
   var stdout = "", passed = 0, waived = 0, to_fix = 0
   for number, row in rows {
     var lines = ""
@@ -1179,12 +1164,12 @@ fn model(rows: [Row], saved: [Saved], deliveries: [Delivery] = []) -> CommandRes
         continue
       }
 
-      failure = model_failure(row, check, saved, deliveries) else continue
+      failure = model_failure(row, check, waivers, profiles) else continue
       level = tenths(target_tenths[check] + offset)
       lines += "  {check_names[check]} {level} {units[check]} {failure}"
     }
 
-    under = model_under(row, deliveries)
+    under = model_under(row, profiles)
     if lines.is_empty() {
       passed += 1
       stdout += "P{number}: PASS{under}\n"
@@ -1225,9 +1210,9 @@ fn log_file(rows: [Row]) -> Text {
   text
 }
 
-fn waivers_file(saved: [Saved]) -> Text {
+fn waivers_file(waivers: [DrawnWaiver]) -> Text {
   var entries = List<Text>()
-  for number, waiver in saved {
+  for number, waiver in waivers {
     var covered = List<Text>()
     for check, name in check_names {
       if waiver.covers[check] { covered.push(name) }
@@ -1240,12 +1225,12 @@ fn waivers_file(saved: [Saved]) -> Text {
   json_list(entries)
 }
 
-fn profiles_file(deliveries: [Delivery]) -> Text {
+fn profiles_file(profiles: [DrawnProfile]) -> Text {
   var entries = List<Text>()
-  for number, delivery in deliveries {
+  for number, profile in profiles {
     var targets = List<Text>()
     for check, name in check_names {
-      aim = delivery.aims[check] else continue
+      aim = profile.aims[check] else continue
       members = [
         "\"target\":{tenths(target_tenths[check] + aim.shift)}",
         "\"tolerance\":{tenths(aim.tolerance)}",
@@ -1256,8 +1241,8 @@ fn profiles_file(deliveries: [Delivery]) -> Text {
     }
 
     if targets.is_empty() { continue }
-    conditions = delivery.rules().map(rule => rule.text())
-    entries.push(profile_json("D{number}", conditions, targets, delivery.is_waivable))
+    conditions = profile.rules().map(rule => rule.text())
+    entries.push(profile_json("D{number}", conditions, targets, profile.is_waivable))
   }
 
   json_list(entries)
@@ -1271,30 +1256,30 @@ const model_targets = `
   }
   `
 
-test "the report and the exit code match the model" (drawn: List<Row>, saved: List<Saved>)
+test "the report and the exit code match the model" (drawn: List<Row>, waivers: List<DrawnWaiver>)
     with scenarios {
   // Most drawn rows have a fault, and a log with one never exits with 0.
   rows = each(drawn, drawn.map(row => row.measured()))
   scenarios.run(main, autostart: false, () => {
     write_file("log.csv", log_file(rows))
-    write_file("waivers.json", waivers_file(saved))
+    write_file("waivers.json", waivers_file(waivers))
     write_file("targets.json", model_targets)
-    expect run_command(arguments) == model(rows, saved)
+    expect run_command(arguments) == model(rows, waivers)
   })
 }
 
 test "with profiles, they match it too" (
   drawn: List<Row>,
-  saved: List<Saved>,
-  deliveries: List<Delivery>,
+  waivers: List<DrawnWaiver>,
+  profiles: List<DrawnProfile>,
 ) with scenarios {
   rows = each(drawn, drawn.map(row => row.measured()))
   scenarios.run(main, autostart: false, () => {
     write_file("log.csv", log_file(rows))
-    write_file("waivers.json", waivers_file(saved))
+    write_file("waivers.json", waivers_file(waivers))
     write_file("targets.json", model_targets)
-    write_file("profiles.json", profiles_file(deliveries))
-    expect run_command("{arguments} --profiles profiles.json") == model(rows, saved, deliveries)
+    write_file("profiles.json", profiles_file(profiles))
+    expect run_command("{arguments} --profiles profiles.json") == model(rows, waivers, profiles)
   })
 }
 
@@ -1303,8 +1288,8 @@ type Heading = usual | meters | own_name | with_spare
 
 test "under a meter's headings, in any order, they match it too" (
   rows: List<Row>,
-  saved: List<Saved>,
-  deliveries: List<Delivery>,
+  waivers: List<DrawnWaiver>,
+  profiles: List<DrawnProfile>,
   headings: [Heading; 10],
   turn: u8,
 ) with scenarios {
@@ -1325,11 +1310,11 @@ test "under a meter's headings, in any order, they match it too" (
 
   scenarios.run(main, autostart: false, () => {
     write_file("log.csv", "{cells.join(",")}\n{body}")
-    write_file("waivers.json", waivers_file(saved))
+    write_file("waivers.json", waivers_file(waivers))
     write_file("targets.json", model_targets)
-    write_file("profiles.json", profiles_file(deliveries))
+    write_file("profiles.json", profiles_file(profiles))
     expect run_command("{arguments} --profiles profiles.json{options.join("")}")
-      == model(rows, saved, deliveries)
+      == model(rows, waivers, profiles)
   })
 }
 
@@ -1341,7 +1326,7 @@ fn Row.without(self, column: Column) -> Row {
   row
 }
 
-test "leaving a field blank never earns a waiver" (drawn: Row, saved: List<Saved>) {
+test "leaving a field blank never earns a waiver" (drawn: Row, drawn_waivers: List<DrawnWaiver>) {
   row = each(drawn, drawn.measured())
   blanked = each(
     Row { ..row, genre: :blank },
@@ -1353,7 +1338,7 @@ test "leaving a field blank never earns a waiver" (drawn: Row, saved: List<Saved
   )
 
   targets = Standards { house: checks.read_targets(model_targets), profiles: [] }
-  in_force = waivers.read(waivers_file(saved))
+  in_force = waivers.read(waivers_file(drawn_waivers))
   programs = log.read(log_file([row, blanked]))
   known = verdicts.judge(programs[0], targets, in_force).failures
   for at, failure in verdicts.judge(programs[1], targets, in_force).failures {
@@ -1364,8 +1349,8 @@ test "leaving a field blank never earns a waiver" (drawn: Row, saved: List<Saved
 
 test "a blank or garbled field never gets a check passed or waived under the wrong target" (
   drawn: Row,
-  saved: List<Saved>,
-  deliveries: List<Delivery>,
+  drawn_waivers: List<DrawnWaiver>,
+  drawn_profiles: List<DrawnProfile>,
 ) {
   row = drawn.measured()
   damaged = [
@@ -1376,10 +1361,10 @@ test "a blank or garbled field never gets a check passed or waived under the wro
 
   targets = Standards {
     house: checks.read_targets(model_targets),
-    profiles: profiles.read(profiles_file(deliveries)),
+    profiles: profiles.read(profiles_file(drawn_profiles)),
   }
 
-  in_force = waivers.read(waivers_file(saved))
+  in_force = waivers.read(waivers_file(drawn_waivers))
   programs = log.read(log_file([row] + damaged))
   known = verdicts.judge(programs[0], targets, in_force).failures
   for program in programs[1..] {
