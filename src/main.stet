@@ -184,7 +184,7 @@ fn check_log(options: Options) -> u8 {
   if statuses.has(:fix) { 1 } else { 0 }
 }
 
-fn main() -> u8 {
+pub fn main() -> u8 {
   claim after cli.read<Options>(_, _, _, _, _) returned accepted {
     any check_log(given) returned exit_code { identical(given, accepted) and result == exit_code }
   }

@@ -1,45 +1,10 @@
 // These tests run the real main on a simulated machine.
-import shlex
 import server/scenarios { CommandResult, run_command, write_file }
-import ./formulas { Cells, Column, Formula }
-import ./samples { json_list, profile_json, waiver_json }
-
-const example_log: Str = embed "../example/log.csv"
-const example_waivers: Str = embed "../example/waivers.json"
-const example_targets: Str = embed "../example/targets.json"
-const example_deliveries: Str = embed "../example/deliveries.csv"
-const example_profiles: Str = embed "../example/profiles.json"
-const example_meter: Str = embed "../example/meter.csv"
-const arguments = "log.csv waivers.json --targets targets.json"
-
-fn with_example(scene: fn()) {
-  scenarios.run(main, autostart: false, () => {
-    write_file("log.csv", example_log)
-    write_file("waivers.json", example_waivers)
-    write_file("targets.json", example_targets)
-    scene()
-  })
+import ./runs/harness {
+  arguments, check_names, example_deliveries, example_log, example_meter, example_profiles,
+  example_report, example_targets, example_waivers, measured_columns, refused, run_on, with_example,
 }
-
-fn refused(message: Str) -> CommandResult {
-  CommandResult { exit_code: 2, stderr: "loudness-waivers: {message}\n" }
-}
-
-const example_report = """
-  evening-news: PASS
-  symphony-no-5: WAIVED
-    loudness_range 21.7 LU (target 10.0 +/- 8.0): waived by MUSIC-1
-  harbor-story: WAIVED
-    integrated_loudness -25.2 LUFS (target -23.0 +/- 0.5): waived by ARCHIVE-7
-  cup-final: FIX
-    integrated_loudness -21.8 LUFS (target -23.0 +/- 0.5): waived by SPORT-2
-    true_peak -0.3 dBTP (ceiling -1.0 + 0.0): to fix
-  lost-episode: FIX
-    integrated_loudness -26.0 LUFS (target -23.0 +/- 0.5): to fix
-      note: waiver ARCHIVE-7 can't decide `source starts_with 'archive'`: source is missing
-  5 programs: 1 passed, 2 waived, 2 to fix
-
-  """
+import ./samples { profile_json, waiver_json }
 
 test "the example has failures to fix, and exits with 1" with scenarios {
   with_example(() => {
@@ -102,25 +67,6 @@ test "a condition is refused if it has spaces that the log would drop" with scen
         + "remove the spaces around the field's name, since a column's are dropped"
     )
   })
-}
-
-const measured_columns = "program,integrated_loudness,true_peak,loudness_range"
-
-// Runs the command on a log of these lines. It's given `--profiles` only if there are any, and a
-// `--column` for each of the aliases.
-fn run_on(
-  lines: [Str],
-  waivers: [Text] = [],
-  profiles: [Text] = [],
-  aliases: [Str] = [],
-) -> CommandResult {
-  write_file("log.csv", lines.join("\n") + "\n")
-  write_file("waivers.json", json_list(waivers))
-  write_file("profiles.json", json_list(profiles))
-  var command = Text(arguments)
-  if not profiles.is_empty() { command += " --profiles profiles.json" }
-  for alias in aliases { command += " --column {shlex.join([alias])}" }
-  run_command(command)
 }
 
 test "a number or a date in quotes can't be put in order" with scenarios {
@@ -955,426 +901,6 @@ test "the example of a meter's log gives the report that README.md shows" with s
     expect run_command("{arguments} {columns}") == CommandResult { exit_code: 1, stdout }
     expect run_command(arguments) == refused("log.csv: line 1: there's no column named program")
   })
-}
-
-// ## A model of the spec, which calls none of the program's code
-
-type Genre = music | sport | blank
-type Year = old | recent | garbled | blank
-
-// How far a measurement is from its target in tenths. The tolerance is 2.
-type Offset = Int where -3 <= it <= 3
-
-// What the meter may write in place of a measurement.
-table Fault | cell: Str {
-  blank     | ""
-  silent    | "-inf"
-  too_fine  | "-0.95"
-  too_low   | "-999"
-  too_high  | "150.1"
-}
-
-data Row { offsets: [Offset; 3], faults: [Fault?; 3], genre: Genre, year: Year, cells: Cells }
-
-table Preset   | text: Str {
-  music        | "genre = 'music'"
-  not_sport    | "genre != 'sport'"
-  old          | "year < 1990"
-  music_or_old | "genre starts_with 'mus' or not year >= 1990"
-  hot          | "true_peak > -1.0"
-}
-
-type Rule = preset(Preset) | drawn(Formula)
-
-data DrawnWaiver { covers: [Bool; 3], first: Rule, second: Rule? }
-
-const check_names: List<Text> = ["integrated_loudness", "true_peak", "loudness_range"]
-const target_tenths = [-230, -10, 100]
-const units: List<Text> = ["LUFS", "dBTP", "LU"]
-
-fn tenths(n: Int) -> Text {
-  "{if n < 0 { "-" } else { "" }}{n.abs() / 10}.{n.abs() % 10}"
-}
-
-fn DrawnWaiver.rules(self) -> List<Rule> {
-  if @second is some(second) { [@first, second] } else { [@first] }
-}
-
-fn Rule.text(self) -> Text {
-  match self {
-    :preset(preset) => preset.text
-    :drawn(formula) => formula.source()
-  }
-}
-
-// Returns whether the row meets the rule, or none and what's lacking.
-fn Rule.test(self, row: Row) -> (Bool?, Text) {
-  match self {
-    :preset(preset) => preset.test(row)
-    :drawn(formula) => match formula.truth(row.cells) {
-      :yes => (true, "")
-      :no => (false, "")
-      :unknown => (none, formula.lacking(row.cells).map(describe_lack).join("; "))
-    }
-  }
-}
-
-fn describe_lack(lack: formulas.Lack) -> Text {
-  match lack {
-    :missing(column) => "{column.name} is missing"
-    :unreadable(column, cell, expected) => "{column.name} is \"{cell}\", which isn't {expected}"
-  }
-}
-
-fn Preset.test(self, row: Row) -> (Bool?, Text) {
-  no_year = if row.year is :blank {
-    "year is missing"
-  } else {
-    `year is "70s", which isn't a number`
-  }
-
-  match self {
-    :music | :not_sport if row.genre is :blank => (none, "genre is missing")
-    :music | :not_sport => (row.genre is :music, "")
-    :old if row.year is :blank | :garbled => (none, no_year)
-    :old => (row.year is :old, "")
-    :hot => match row.faults[1] {
-      none => (row.offsets[1] > 0, "")
-      some(:blank) => (none, "true_peak is missing")
-      some(:silent) => (none, `true_peak is "-inf", which isn't a number`)
-      some(:too_fine | :too_high) => (true, "")
-      some(:too_low) => (false, "")
-    }
-    :music_or_old => match (row.genre, row.year) {
-      (:music, _) | (_, :old) => (true, "")
-      (:sport, :recent) => (false, "")
-      (:sport, _) => (none, no_year)
-      (:blank, :recent) => (none, "genre is missing")
-      (:blank, _) => (none, "genre is missing; {no_year}")
-    }
-  }
-}
-
-// Returns what's said of a failing check, after its measurement.
-fn model_outcome(row: Row, check: Int, waivers: [DrawnWaiver]) -> Text {
-  var cited = List<Text>(), notes = ""
-  for number, waiver in waivers {
-    if not waiver.covers[check] { continue }
-    if waiver.rules().all(rule => rule.test(row).0 == true) { cited.push("W{number}") }
-    for rule in waiver.rules() {
-      (none, lacking) = rule.test(row) else continue
-      notes += "    note: waiver W{number} can't decide `{rule.text()}`: {lacking}\n"
-    }
-  }
-
-  if cited.is_empty() { "to fix\n{notes}" } else { "waived by {cited.join(", ")}\n" }
-}
-
-// A target, by its distance in tenths from the house's, which is `Aim {}`.
-data Aim { shift: Offset = 0, tolerance: Slack = 2, is_ceiling: Bool = false }
-type Slack = Int where 0 <= it <= 4
-
-fn Aim.accepts(self, offset: Int) -> Bool {
-  (offset - @shift).abs() <= @tolerance or (@is_ceiling and offset < @shift)
-}
-
-fn Aim.text(self, check: Int) -> Text {
-  (word, sign) = if @is_ceiling { ("ceiling", "+") } else { ("target", "+/-") }
-  "{word} {tenths(target_tenths[check] + @shift)} {sign} {tenths(@tolerance)}"
-}
-
-data DrawnProfile { aims: [Aim?; 3], first: Rule, second: Rule?, is_waivable: Bool }
-
-// A profile can't read a measurement, so it has another rule in place of that one.
-fn DrawnProfile.rules(self) -> List<Rule> {
-  drawn: List<Rule> = if @second is some(second) { [@first, second] } else { [@first] }
-  drawn.map(rule => if rule is :preset(:hot) { Rule.preset(:old) } else { rule })
-}
-
-fn DrawnProfile.applies(self, row: Row) -> Bool { @rules().all(rule => rule.test(row).0 == true) }
-
-// The numbers of the profiles that give the check a target, and aren't ruled out.
-fn candidates(row: Row, check: Int, profiles: [DrawnProfile]) -> List<Int> {
-  var numbers = List<Int>()
-  for number, profile in profiles {
-    is_ruled_out = profile.rules().any(rule => rule.test(row).0 == false)
-    if profile.aims[check] is not none and not is_ruled_out { numbers.push(number) }
-  }
-
-  numbers
-}
-
-// Returns what's said of a measured check after its unit, or none if it passes.
-fn model_failure(row: Row, check: Int, waivers: [DrawnWaiver], profiles: [DrawnProfile]) -> Text? {
-  offset = row.offsets[check]
-  numbers = candidates(row, check, profiles)
-  sure = numbers.find_where(number => profiles[number].applies(row))
-  possible = if sure is some(at) { numbers[..at + 1] } else { numbers[..] }
-  var aims = possible.filter_map(number => profiles[number].aims[check])
-  if sure is none { aims.push(Aim {}) }
-  if aims.all(aim => aim.accepts(offset)) { return none }
-
-  if numbers.is_empty() {
-    return "({aims[0].text(check)}): {model_outcome(row, check, waivers)}"
-  }
-
-  if sure == 0 {
-    return "(D{numbers[0]} {aims[0].text(check)}): "
-      + if profiles[numbers[0]].is_waivable {
-        model_outcome(row, check, waivers)
-      } else {
-        "to fix, no waiver allowed\n"
-      }
-  }
-
-  var text = "(target unknown): to fix\n"
-  for number in possible {
-    for rule in profiles[number].rules() {
-      (none, lacking) = rule.test(row) else continue
-      text += "    note: profile D{number} can't decide `{rule.text()}`: {lacking}\n"
-    }
-  }
-
-  text
-}
-
-// Returns what follows the status on the program's line.
-fn model_under(row: Row, profiles: [DrawnProfile]) -> Text {
-  var named = List<Text>()
-  for number, profile in profiles {
-    is_first = [0, 1, 2].any(check => candidates(row, check, profiles).first() == number)
-    if is_first and profile.applies(row) { named.push("D{number}") }
-  }
-
-  if named.is_empty() { "" } else { " under {named.join(", ")}" }
-}
-
-fn model(rows: [Row], waivers: [DrawnWaiver], profiles: [DrawnProfile] = []) -> CommandResult {
-  var stdout = "", passed = 0, waived = 0, to_fix = 0
-  for number, row in rows {
-    var lines = ""
-    for check, offset in row.offsets {
-      if row.faults[check] is some(fault) {
-        lines += "  {check_names[check]} is " + match fault {
-          :blank => "missing: to fix\n"
-          :silent | :too_fine => "\"{fault.cell}\", which isn't a number in tenths: to fix\n"
-          :too_low | :too_high => "\"{fault.cell}\", which is out of range: to fix\n"
-        }
-
-        continue
-      }
-
-      failure = model_failure(row, check, waivers, profiles) else continue
-      level = tenths(target_tenths[check] + offset)
-      lines += "  {check_names[check]} {level} {units[check]} {failure}"
-    }
-
-    under = model_under(row, profiles)
-    if lines.is_empty() {
-      passed += 1
-      stdout += "P{number}: PASS{under}\n"
-    } else if lines.contains("to fix") {
-      to_fix += 1
-      stdout += "P{number}: FIX{under}\n{lines}"
-    } else {
-      waived += 1
-      stdout += "P{number}: WAIVED{under}\n{lines}"
-    }
-  }
-
-  stdout += "{rows.size} program{if rows.size == 1 { "" } else { "s" }}: "
-  stdout += "{passed} passed, {waived} waived, {to_fix} to fix\n"
-  CommandResult { exit_code: if to_fix > 0 { 1 } else { 0 }, stdout }
-}
-
-fn log_file(rows: [Row]) -> Text {
-  var text = "genre,program,{check_names.join(",")},title,minutes,aired,live,year\n"
-  for number, row in rows {
-    text += "{if row.genre is :blank { "" } else { row.genre.name }},P{number},"
-    for check, offset in row.offsets {
-      text += match row.faults[check] {
-        some(fault) => "{fault.cell},"
-        none => "{tenths(target_tenths[check] + offset)},"
-      }
-    }
-
-    for column in Column.all { text += "{row.cells.text(column)}," }
-    text += match row.year {
-      :old => "1989\n"
-      :recent => "1990\n"
-      :garbled => "70s\n"
-      :blank => "\n"
-    }
-  }
-
-  text
-}
-
-fn waivers_file(waivers: [DrawnWaiver]) -> Text {
-  var entries = List<Text>()
-  for number, waiver in waivers {
-    var covered = List<Text>()
-    for check, name in check_names {
-      if waiver.covers[check] { covered.push(name) }
-    }
-
-    if covered.is_empty() { continue }
-    entries.push(waiver_json("W{number}", covered, waiver.rules().map(rule => rule.text())))
-  }
-
-  json_list(entries)
-}
-
-fn profiles_file(profiles: [DrawnProfile]) -> Text {
-  var entries = List<Text>()
-  for number, profile in profiles {
-    var targets = List<Text>()
-    for check, name in check_names {
-      aim = profile.aims[check] else continue
-      members = [
-        "\"target\":{tenths(target_tenths[check] + aim.shift)}",
-        "\"tolerance\":{tenths(aim.tolerance)}",
-        "\"is_ceiling\":{aim.is_ceiling}",
-      ]
-
-      targets.push("\"{name}\":\{{members.join(",")}}")
-    }
-
-    if targets.is_empty() { continue }
-    conditions = profile.rules().map(rule => rule.text())
-    entries.push(profile_json("D{number}", conditions, targets, profile.is_waivable))
-  }
-
-  json_list(entries)
-}
-
-const model_targets = `
-  {
-    "integrated_loudness": {"target": -23.0, "tolerance": 0.2},
-    "true_peak": {"target": -1.0, "tolerance": 0.2},
-    "loudness_range": {"target": 10.0, "tolerance": 0.2}
-  }
-  `
-
-test "the report and the exit code match the model" (drawn: List<Row>, waivers: List<DrawnWaiver>)
-    with scenarios {
-  // Most drawn rows have a fault, and a log with one never exits with 0.
-  rows = each(drawn, drawn.map(row => row.measured()))
-  scenarios.run(main, autostart: false, () => {
-    write_file("log.csv", log_file(rows))
-    write_file("waivers.json", waivers_file(waivers))
-    write_file("targets.json", model_targets)
-    expect run_command(arguments) == model(rows, waivers)
-  })
-}
-
-test "with profiles, they match it too" (
-  drawn: List<Row>,
-  waivers: List<DrawnWaiver>,
-  profiles: List<DrawnProfile>,
-) with scenarios {
-  rows = each(drawn, drawn.map(row => row.measured()))
-  scenarios.run(main, autostart: false, () => {
-    write_file("log.csv", log_file(rows))
-    write_file("waivers.json", waivers_file(waivers))
-    write_file("targets.json", model_targets)
-    write_file("profiles.json", profiles_file(profiles))
-    expect run_command("{arguments} --profiles profiles.json") == model(rows, waivers, profiles)
-  })
-}
-
-// How a column of the model's log is headed, and the option that it needs to keep its usual name.
-type Heading = usual | meters | own_name | with_spare
-
-test "under a meter's headings, in any order, they match it too" (
-  rows: List<Row>,
-  waivers: List<DrawnWaiver>,
-  profiles: List<DrawnProfile>,
-  headings: [Heading; 10],
-  turn: u8,
-) with scenarios {
-  (header, some(body)) = log_file(rows).cut('\n') else panic("a log has a header")
-  var cells = List<Text>(), options = List<Text>()
-  for at, name in header.split(',').list() {
-    meters = "{name.upper_ascii()} (x=1)"
-    cells.push(if headings[at] is :meters { meters } else { name })
-    option = match headings[at] {
-      :usual => continue
-      :meters => "{name}={meters}"
-      :own_name => "{name}={name}"
-      :with_spare => "spare {at}={name}"
-    }
-
-    options.insert(Int(turn) % (options.size + 1), " --column '{option}'")
-  }
-
-  scenarios.run(main, autostart: false, () => {
-    write_file("log.csv", "{cells.join(",")}\n{body}")
-    write_file("waivers.json", waivers_file(waivers))
-    write_file("targets.json", model_targets)
-    write_file("profiles.json", profiles_file(profiles))
-    expect run_command("{arguments} --profiles profiles.json{options.join("")}")
-      == model(rows, waivers, profiles)
-  })
-}
-
-fn Row.measured(self) -> Row { Row { ..self, faults: [none; 3] } }
-
-fn Row.without(self, column: Column) -> Row {
-  var row = self
-  row.cells.by_column[Int(column)] = :blank
-  row
-}
-
-test "leaving a field blank never earns a waiver" (drawn: Row, drawn_waivers: List<DrawnWaiver>) {
-  row = each(drawn, drawn.measured())
-  blanked = each(
-    Row { ..row, genre: :blank },
-    Row { ..row, year: :blank },
-    row.without(:title),
-    row.without(:minutes),
-    row.without(:aired),
-    row.without(:live),
-  )
-
-  targets = Standards { house: checks.read_targets(model_targets), profiles: [] }
-  in_force = waivers.read(waivers_file(drawn_waivers))
-  programs = log.read(log_file([row, blanked]))
-  known = verdicts.judge(programs[0], targets, in_force).failures
-  for at, failure in verdicts.judge(programs[1], targets, in_force).failures {
-    :waived(ids) = failure.outcome else continue
-    expect known[at].outcome is :waived(earned) and ids.all(id => earned.has(id))
-  }
-}
-
-test "a blank or garbled field never gets a check passed or waived under the wrong target" (
-  drawn: Row,
-  drawn_waivers: List<DrawnWaiver>,
-  drawn_profiles: List<DrawnProfile>,
-) {
-  row = drawn.measured()
-  damaged = [
-    Row { ..row, genre: :blank },
-    Row { ..row, year: :blank },
-    Row { ..row, year: :garbled },
-  ] + Column.all.map(column => row.without(column))
-
-  targets = Standards {
-    house: checks.read_targets(model_targets),
-    profiles: profiles.read(profiles_file(drawn_profiles)),
-  }
-
-  in_force = waivers.read(waivers_file(drawn_waivers))
-  programs = log.read(log_file([row] + damaged))
-  known = verdicts.judge(programs[0], targets, in_force).failures
-  for program in programs[1..] {
-    failures = verdicts.judge(program, targets, in_force).failures
-    expect known.all(real => failures.any(failure => failure.check == real.check))
-    for failure in failures {
-      if failure.outcome is :to_fix(_) | :no_waiver_allowed { continue }
-      expect known.any(real => real.check == failure.check and real.target == failure.target)
-    }
-  }
 }
 
 // ## Citations
