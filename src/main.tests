@@ -1,10 +1,11 @@
 // These tests run the real main on a simulated machine.
 import server/scenarios { CommandResult, run_command, write_file }
+import ./samples { profile_json, waiver_json }
 import ./runs/harness {
   arguments, check_names, example_deliveries, example_log, example_meter, example_profiles,
-  example_report, example_targets, example_waivers, measured_columns, refused, run_on, with_example,
+  example_report, example_targets, example_waivers, measured_columns, refused, run_on, stream, us,
+  with_example,
 }
-import ./samples { profile_json, waiver_json }
 
 test "the example has failures to fix, and exits with 1" with scenarios {
   with_example(() => {
@@ -18,16 +19,6 @@ test "it exits with 0 once every failure is fixed or waived" with scenarios {
     outcome = run_command(arguments)
     expect outcome.exit_code == 0
     expect outcome.stdout.ends_with("5 programs: 1 passed, 4 waived, 0 to fix\n")
-  })
-}
-
-test "a mistake on the log's last line means that no verdict is printed" with scenarios {
-  with_example(() => {
-    write_file("log.csv", example_log.replace("lost-episode", ""))
-    expect run_command(arguments) == refused("log.csv: line 6: the program cell is blank")
-    write_file("log.csv", "{example_log}cup-final,-23,-2,9,,,,\n")
-    expect run_command(arguments)
-      == refused("log.csv: line 7: program cup-final is already on line 5")
   })
 }
 
@@ -52,222 +43,6 @@ test "an unknown name in a JSON file is named, and its line is given once" with 
   })
 }
 
-test "a condition is refused if it has spaces that the log would drop" with scenarios {
-  with_example(() => {
-    write_file("log.csv", example_log.replace("music", "music "))
-    write_file("waivers.json", example_waivers.replace(`= \"music\"`, "!= 'music '"))
-    expect run_command(arguments) == refused(
-      "waivers.json: waiver MUSIC-1: condition `genre != 'music '`: "
-        + "remove the spaces around the text, since a cell's are dropped"
-    )
-
-    write_file("waivers.json", example_waivers.replace("year", "` year`"))
-    expect run_command(arguments) == refused(
-      "waivers.json: waiver ARCHIVE-7: condition `` year` < 1990`: "
-        + "remove the spaces around the field's name, since a column's are dropped"
-    )
-  })
-}
-
-test "a number or a date in quotes can't be put in order" with scenarios {
-  advice = "text can't be used with <, <=, > or >=. Write a number or a date without quotes"
-  with_example(() => {
-    expect run_on(
-      [measured_columns, "quiet-peak,-25.0,-2.0,8.0"],
-      [waiver_json("PEAK-1", ["integrated_loudness"], [`true_peak > "-1.0"`])],
-    ) == refused("waivers.json: waiver PEAK-1: condition `true_peak > \"-1.0\"`: {advice}")
-
-    june = "live or not ('2027-06-30' >= aired)"
-    expect run_on(
-      ["{measured_columns},live,aired", "match,-23.0,-2.0,8.0,true,2027-06-30"],
-      [
-        waiver_json("OK-1", ["integrated_loudness"], ["live"]),
-        waiver_json("JUNE-2", ["loudness_range"], [june]),
-      ],
-    ) == refused("waivers.json: waiver JUNE-2: condition `{june}`: {advice}")
-  })
-}
-
-const too_quiet = "integrated_loudness -25.0 LUFS (target -23.0 +/- 0.5)"
-
-test "a date means the whole day that's written in the cell" with scenarios {
-  lines = [
-    "{measured_columns},aired",
-    "day-only,-25.0,-2.0,8.0,2027-06-30",
-    "evening,-25.0,-2.0,8.0,2027-06-30T18:00:00Z",
-    "late-west,-25.0,-2.0,8.0,2027-06-30T23:30:00-05:00",
-    "early-east,-25.0,-2.0,8.0,2027-07-01T00:30:00+02:00",
-    "eve,-25.0,-2.0,8.0,2027-06-29T23:59:59Z",
-  ]
-
-  waivers = [
-    waiver_json("UNTIL", ["integrated_loudness"], ["aired <= 2027-06-30"]),
-    waiver_json("AFTER", ["integrated_loudness"], ["aired > 2027-06-30"]),
-    waiver_json("ON", ["integrated_loudness"], ["aired = 2027-06-30"]),
-    waiver_json("BEFORE", ["integrated_loudness"], ["2027-06-30 > aired"]),
-    waiver_json("LISTED", ["integrated_loudness"], ["aired in (2027-06-29, 2027-07-01)"]),
-  ]
-
-  stdout = """
-    day-only: WAIVED
-      {too_quiet}: waived by UNTIL, ON
-    evening: WAIVED
-      {too_quiet}: waived by UNTIL, ON
-    late-west: WAIVED
-      {too_quiet}: waived by UNTIL, ON
-    early-east: WAIVED
-      {too_quiet}: waived by AFTER, LISTED
-    eve: WAIVED
-      {too_quiet}: waived by UNTIL, BEFORE, LISTED
-    5 programs: 0 passed, 5 waived, 0 to fix
-
-    """
-
-  with_example(() => {
-    expect run_on(lines, waivers) == CommandResult { exit_code: 0, stdout }
-  })
-}
-
-test "a time in a condition needs a time in the cell" with scenarios {
-  lines = [
-    "{measured_columns},aired",
-    "no-hour,-25.0,-2.0,8.0,2027-06-30",
-    "east,-25.0,-2.0,8.0,2027-06-30T19:00:00+02:00",
-    "on-the-hour,-25.0,-2.0,8.0,2027-06-30T18:00:00Z",
-    "bad-hour,-25.0,-2.0,25.0,2027-06-30T27:00:00Z",
-  ]
-
-  waivers = [
-    waiver_json("DAYTIME", ["integrated_loudness"], ["aired < 2027-06-30T18:00:00Z"]),
-    waiver_json("JUNE", ["loudness_range"], ["aired <= 2027-06-30"]),
-  ]
-
-  daytime = "waiver DAYTIME can't decide `aired < 2027-06-30T18:00:00Z`"
-  june = "waiver JUNE can't decide `aired <= 2027-06-30`"
-  stdout = """
-    no-hour: FIX
-      {too_quiet}: to fix
-        note: {daytime}: aired is "2027-06-30", which isn't a time
-    east: WAIVED
-      {too_quiet}: waived by DAYTIME
-    on-the-hour: FIX
-      {too_quiet}: to fix
-    bad-hour: FIX
-      {too_quiet}: to fix
-        note: {daytime}: aired is "2027-06-30T27:00:00Z", which isn't a time
-      loudness_range 25.0 LU (target 10.0 +/- 8.0): to fix
-        note: {june}: aired is "2027-06-30T27:00:00Z", which isn't a date or a time
-    4 programs: 0 passed, 1 waived, 3 to fix
-
-    """
-
-  with_example(() => {
-    expect run_on(lines, waivers) == CommandResult { exit_code: 1, stdout }
-  })
-}
-
-test "an unmeasured check is a failure to fix, and the rest are judged as usual" with scenarios {
-  lines: List<Text> = [
-    measured_columns,
-    "news,-23.0,-2.0,8.0",
-    "silent,-inf,-inf,0.0",
-    "meter-failed,,,",
-    "too-fine,-23.04,-0.5,8.0",
-    "loud,-20.0,-2.0,8.0",
-  ]
-
-  waivers = [
-    waiver_json("ALL", check_names, ["true"]),
-    waiver_json("MUSIC", check_names, ["genre = 'music'"]),
-  ]
-  stdout = """
-    news: PASS
-    silent: FIX
-      integrated_loudness is "-inf", which isn't a number in tenths: to fix
-      true_peak is "-inf", which isn't a number in tenths: to fix
-      loudness_range 0.0 LU (target 10.0 +/- 8.0): waived by ALL
-    meter-failed: FIX
-      integrated_loudness is missing: to fix
-      true_peak is missing: to fix
-      loudness_range is missing: to fix
-    too-fine: FIX
-      integrated_loudness is "-23.04", which isn't a number in tenths: to fix
-      true_peak -0.5 dBTP (ceiling -1.0 + 0.0): waived by ALL
-    loud: WAIVED
-      integrated_loudness -20.0 LUFS (target -23.0 +/- 0.5): waived by ALL
-    5 programs: 1 passed, 1 waived, 3 to fix
-
-    """
-
-  with_example(() => {
-    expect run_on(lines, waivers) == CommandResult { exit_code: 1, stdout }
-  })
-}
-
-test "a condition reads an unmeasured cell as it would any other" with scenarios {
-  lines = [
-    "{measured_columns},genre",
-    "no-peak,-25.0, ,8.0,drama",
-    "low-peak,-25.0,-6.0,8.0,News",
-    "bulletin,-25.0,-6.0,8.0,news",
-  ]
-
-  waivers = [
-    waiver_json("HEADROOM", ["integrated_loudness"], ["true_peak < -3.0", "genre != 'news'"]),
-  ]
-  stdout = """
-    no-peak: FIX
-      {too_quiet}: to fix
-        note: waiver HEADROOM can't decide `true_peak < -3.0`: true_peak is missing
-      true_peak is missing: to fix
-    low-peak: WAIVED
-      {too_quiet}: waived by HEADROOM
-    bulletin: FIX
-      {too_quiet}: to fix
-    3 programs: 0 passed, 1 waived, 2 to fix
-
-    """
-
-  with_example(() => {
-    expect run_on(lines, waivers) == CommandResult { exit_code: 1, stdout }
-  })
-}
-
-test "a log that lacks a measurement's column is refused" with scenarios {
-  with_example(() => {
-    expect run_on(["program,integrated_loudness,loudness_range", "news,-23.0,8.0"])
-      == refused("log.csv: line 1: there's no column named true_peak")
-  })
-}
-
-test "two ditto marks don't hide a program" with scenarios {
-  lines = [
-    "{measured_columns},notes",
-    "ep-1,-23.0,-2.0,8.0,new mix",
-    "ep-2,-23.0,-2.0,8.0,\"",
-    "ep-3,-10.0,3.0,8.0,\"",
-  ]
-
-  with_example(() => {
-    expect run_on(lines) == refused(
-      "log.csv: line 3: a cell has a line break and enough commas for a whole row. "
-        + "Look for a stray quote"
-    )
-  })
-}
-
-test "a waiver's id can't have a comma" with scenarios {
-  with_example(() => {
-    expect run_on(
-      [measured_columns, "news,-25.0,-2.0,8.0"],
-      [waiver_json("A, B", ["integrated_loudness"], ["true"])],
-    )
-      == refused(
-        "waivers.json: waiver A, B: its id has a comma, so it would be cited like two waivers"
-      )
-  })
-}
-
 test "a missing file or option exits with 2" with scenarios {
   with_example(() => {
     expect run_command("x {arguments.trim_prefix("log.csv ")}")
@@ -275,24 +50,6 @@ test "a missing file or option exits with 2" with scenarios {
     expect run_command("log.csv waivers.json").exit_code == 2
   })
 }
-
-// ## Profiles
-
-const stream = profile_json(
-  "STREAM",
-  ["delivery = 'streaming'"],
-  [`"integrated_loudness": {"target": -16.0, "tolerance": 1.0}`],
-)
-
-const us = profile_json(
-  "US",
-  ["delivery = 'us'"],
-  [
-    `"integrated_loudness": {"target": -24.0, "tolerance": 2.0}`,
-    `"true_peak": {"target": -2.0, "tolerance": 0.0, "is_ceiling": true}`,
-  ],
-  is_waivable: false,
-)
 
 test "each delivery is held to its own profile's targets" with scenarios {
   profiles: List<Text> = [stream, us]
@@ -500,79 +257,6 @@ test "a profile that applies after an open one takes the house's place" with sce
   })
 }
 
-test "an unmeasured check reads the same under any target" with scenarios {
-  profiles: List<Text> = [stream, us]
-  lines = ["{measured_columns},delivery", "silent-us,-inf,,6.0,us", "silent,,-inf,6.0,"]
-  waivers = [waiver_json("ANY", check_names, ["true"])]
-  stdout = """
-    silent-us: FIX under US
-      integrated_loudness is "-inf", which isn't a number in tenths: to fix
-      true_peak is missing: to fix
-    silent: FIX
-      integrated_loudness is missing: to fix
-      true_peak is "-inf", which isn't a number in tenths: to fix
-    2 programs: 0 passed, 0 waived, 2 to fix
-
-    """
-
-  with_example(() => {
-    expect run_on(lines, waivers, profiles) == CommandResult { exit_code: 1, stdout }
-  })
-}
-
-test "a measurement that's out of range is a failure to fix, under any target" with scenarios {
-  lines = [
-    "{measured_columns},delivery,source",
-    "no-peak,-23.0,-999,8.0,tv,studio",
-    "reel,-999,-999,-999,tv,archive/1",
-    "edges,-150.0,-150.0,0.0,tv,archive/2",
-    "high,-23.0,150.0,150.1,tv,archive/3",
-    "past,-150.1,-999.04,-0.1,us,",
-  ]
-
-  waivers = [waiver_json("ARCHIVE-7", check_names, ["source starts_with 'archive'"])]
-  stdout = """
-    no-peak: FIX
-      true_peak is "-999", which is out of range: to fix
-    reel: FIX
-      integrated_loudness is "-999", which is out of range: to fix
-      true_peak is "-999", which is out of range: to fix
-      loudness_range is "-999", which is out of range: to fix
-    edges: WAIVED
-      integrated_loudness -150.0 LUFS (target -23.0 +/- 0.5): waived by ARCHIVE-7
-      loudness_range 0.0 LU (target 10.0 +/- 8.0): waived by ARCHIVE-7
-    high: FIX
-      true_peak 150.0 dBTP (ceiling -1.0 + 0.0): waived by ARCHIVE-7
-      loudness_range is "150.1", which is out of range: to fix
-    past: FIX under US
-      integrated_loudness is "-150.1", which is out of range: to fix
-      true_peak is "-999.04", which isn't a number in tenths: to fix
-      loudness_range is "-0.1", which is out of range: to fix
-    5 programs: 0 passed, 1 waived, 4 to fix
-
-    """
-
-  with_example(() => {
-    expect run_on(lines, waivers, [us]) == CommandResult { exit_code: 1, stdout }
-  })
-}
-
-test "a target may be out of range, and still passes no such measurement" with scenarios {
-  far = profile_json("FAR", ["true"], [`"true_peak": {"target": -999.0, "tolerance": 1000.0}`])
-  stdout = """
-    real: PASS under FAR
-    placeholder: FIX under FAR
-      true_peak is "-999.0", which is out of range: to fix
-    2 programs: 1 passed, 0 waived, 1 to fix
-
-    """
-
-  with_example(() => {
-    expect run_on([measured_columns, "real,-23,0.5,8", "placeholder,-23,-999.0,8"], profiles: [far])
-      == CommandResult { exit_code: 1, stdout }
-  })
-}
-
 test "a profile that reads a measurement or has no targets is refused by name" with scenarios {
   lines = ["{measured_columns},delivery", "web,-16.0,-2.0,6.0,streaming"]
   loud = "(delivery = 'streaming') or (not (integrated_loudness < -18))"
@@ -589,26 +273,6 @@ test "a profile that reads a measurement or has no targets is refused by name" w
 
     expect run_on(lines, profiles: [stream, profile_json("HOLLOW", ["delivery = 'us'"], [])])
       == refused("profiles.json: profile HOLLOW: it has no targets")
-  })
-}
-
-test "a quoted date or an empty text is refused, in a waiver or a profile" with scenarios {
-  lines = ["{measured_columns},aired,source", "morning,-30.0,-2.0,8.0,2027-06-30T10:00:00Z,studio"]
-  (condition, reason) = each(
-    ("aired != '2027-06-30'", "2027-06-30 would be compared as text. Write it without quotes"),
-    ("source starts_with ''", "the text after starts_with is empty"),
-  )
-
-  lax = profile_json(
-    "P",
-    [condition],
-    [`"integrated_loudness": {"target": -30.0, "tolerance": 1.0}`],
-  )
-  with_example(() => {
-    expect run_on(lines, [waiver_json("W", ["integrated_loudness"], [condition])])
-      == refused("waivers.json: waiver W: condition `{condition}`: {reason}")
-    expect run_on(lines, profiles: [lax])
-      == refused("profiles.json: profile P: condition `{condition}`: {reason}")
   })
 }
 
@@ -664,8 +328,6 @@ test "the example of profiles gives the report that README.md shows" with scenar
       == CommandResult { exit_code: 1, stdout }
   })
 }
-
-// ## A meter's own headings
 
 test "a meter's log is read by its own headings, and reported by the checks' names" with scenarios {
   aliases: List<Str> = [
@@ -776,35 +438,6 @@ test "a profile may use either name" with scenarios {
   })
 }
 
-test "what only resembles a slip is read as usual" with scenarios {
-  lines = [
-    "{measured_columns},aired,reel,source,notes",
-    "morning,-30.0,-2.0,8.0,2027-06-30T10:00:00Z,2027-02-30,studio,\"1,2,3,4\n5,6,7,8\"",
-    "later,-30.0,-999,8.0,2027-07-01,7,tape,\"1,2,3,4,5,6,7,8\"",
-  ]
-
-  waivers = [
-    waiver_json("DAY", ["integrated_loudness"], ["aired starts_with '2027-06-30'"]),
-    waiver_json("REEL", ["integrated_loudness"], ["reel = '2027-02-30'"]),
-    waiver_json("LOW", ["integrated_loudness"], ["source != ''", "peak < -500"]),
-  ]
-
-  stdout = """
-    morning: WAIVED
-      integrated_loudness -30.0 LUFS (target -23.0 +/- 0.5): waived by DAY, REEL
-    later: FIX
-      integrated_loudness -30.0 LUFS (target -23.0 +/- 0.5): waived by LOW
-      true_peak is "-999", which is out of range: to fix
-    2 programs: 0 passed, 1 waived, 1 to fix
-
-    """
-
-  with_example(() => {
-    expect run_on(lines, waivers, aliases: ["peak=true_peak", "program=program"])
-      == CommandResult { exit_code: 1, stdout }
-  })
-}
-
 test "a measurement can't choose a target by its other name" with scenarios {
   (option, heading) = each(("true_peak=Max TP", "Max TP"), ("Max TP=true_peak", "true_peak"))
   lines = [measured_columns.replace("true_peak", heading), "hot,-23.0,0.5,9.0"]
@@ -900,39 +533,6 @@ test "the example of a meter's log gives the report that README.md shows" with s
     write_file("log.csv", example_meter)
     expect run_command("{arguments} {columns}") == CommandResult { exit_code: 1, stdout }
     expect run_command(arguments) == refused("log.csv: line 1: there's no column named program")
-  })
-}
-
-// ## Citations
-
-table IdPiece | text: Str {
-  letter      | "B"
-  space       | " "
-  comma       | ","
-  semicolon   | ";"
-  colon       | ":"
-}
-
-test "a citation reads back as just the waivers that it cites" (
-  first: List<IdPiece>,
-  second: List<IdPiece>,
-) with scenarios {
-  ids = [("1", first), ("2", second)].map(
-    ((number, pieces)) => "{pieces.map(piece => piece.text).join("")}{number}"
-  )
-
-  with_example(() => {
-    outcome = run_on(
-      [measured_columns, "news,-25.0,-2.0,8.0"],
-      ids.map(id => waiver_json(id, ["integrated_loudness"], ["true"])),
-    )
-
-    if outcome.exit_code == 2 {
-      expect ids.any(id => id.has(','))
-    } else {
-      citation = outcome.stdout.lines()[1].trim_prefix("  {too_quiet}: waived by ")
-      expect citation.split(',').map(id => id.trim()) == ids.map(id => id.trim())
-    }
   })
 }
 

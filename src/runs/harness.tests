@@ -2,7 +2,7 @@
 import shlex
 import server/scenarios { CommandResult, run_command, write_file }
 import ../main
-import ../samples { json_list }
+import ../samples { json_list, profile_json }
 
 pub const example_log: Str = embed "../../example/log.csv"
 pub const example_waivers: Str = embed "../../example/waivers.json"
@@ -61,3 +61,24 @@ pub fn run_on(
   for alias in aliases { command += " --column {shlex.join([alias])}" }
   run_command(command)
 }
+
+// ## What several files of tests share
+
+pub const too_quiet = "integrated_loudness -25.0 LUFS (target -23.0 +/- 0.5)"
+
+// Two profiles. The second allows no waiver.
+pub const stream = profile_json(
+  "STREAM",
+  ["delivery = 'streaming'"],
+  [`"integrated_loudness": {"target": -16.0, "tolerance": 1.0}`],
+)
+
+pub const us = profile_json(
+  "US",
+  ["delivery = 'us'"],
+  [
+    `"integrated_loudness": {"target": -24.0, "tolerance": 2.0}`,
+    `"true_peak": {"target": -2.0, "tolerance": 0.0, "is_ceiling": true}`,
+  ],
+  is_waivable: false,
+)
