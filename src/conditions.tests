@@ -14,7 +14,7 @@ fn refusal(condition: Str) -> Text {
   "accepted"
 }
 
-test "the spec's conditions" {
+test "= matches a whole text, and starts_with its beginning" {
   expect answer(`genre = "music"`, [("genre", "music")]) == :met
   expect answer(`genre = "music"`, [("genre", "music quiz")]) == :unmet
   expect answer(`source starts_with "archive"`, [("source", "archive/1974")]) == :met
@@ -79,7 +79,7 @@ test "a cell that only resembles a number, a date or a flag decides nothing" {
   }
 }
 
-test "the other parts of a condition can settle it" {
+test "a condition's other parts can settle it despite a missing field" {
   expect answer(`a = 1 or b = 1`, [("b", "1")]) == :met
   expect answer(`a = 1 and b = 1`, [("b", "2")]) == :unmet
   expect answer(`a = 1 and b = 1`, [("b", "1")]) == :undecided([:missing("a")])
@@ -272,7 +272,7 @@ test "no date or time is compared as text" (at: TimeAndZone?) {
   }
 }
 
-test "nor is one in any spelling, and what only resembles one is still text" {
+test "no spelling of a time is compared as text, and what only resembles one is still text" {
   day = each("2027-06-30", "2027-02-30", "9999-12-31")
   hour = each("T18:00:00", "t18:00:00.5", " 18:00:00", "T18:00", "T24:00:00", "T23:59:60", "-b")
   expect_no_date_as_text(day + hour + each("", "Z", "z", "-05:00", "+0530", "+14", "+24:00"))

@@ -173,7 +173,7 @@ test "a required column that's there under neither name is refused" {
 // So few that drawn names and headings often clash.
 type Word = program | true_peak | a | b | c
 
-test "each name reads just its own column, and the log is refused only as the ticket says" (
+test "each name reads just its own column, unless names clash or a needed column is missing" (
   drawn: List<Word>,
   pairs: [(Word, Word)?; 3],
 ) {

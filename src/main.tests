@@ -16,7 +16,7 @@ test "the example has failures to fix, and exits with 1" with scenarios {
   })
 }
 
-test "it exits with 0 once every failure is fixed or waived" with scenarios {
+test "the example exits with 0 once every failure is fixed or waived" with scenarios {
   with_example(() => {
     write_file("log.csv", example_log.replace("-0.3", "-1.3").replace(",,", ",archive,"))
     outcome = run_command(arguments)

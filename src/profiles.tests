@@ -52,7 +52,7 @@ test "a profile with no targets is refused by its id" {
   expect read_entries([hollow]) fails InvalidProfile { id: "P", problem: :no_targets }
 }
 
-test "conditions are refused as a waiver's are" {
+test "a profile with no conditions or a bad one is refused by its id" {
   expect read_entries([profile_json("P", [], [peak])]) fails InvalidProfile {
     id: "P",
     problem: :no_conditions,
@@ -65,7 +65,7 @@ test "conditions are refused as a waiver's are" {
   }
 }
 
-test "a measurement is refused wherever a condition reads it" {
+test "no part of a profile's condition can read a measurement" {
   check = each(Check.all)
   comparison = each("X < -18", "-18 = `X`", "X not in (1, 2)", "X contains 'inf'", "X")
   frame = each("IT", "not IT", "true or IT", "false and (a or not (IT))")
@@ -76,7 +76,7 @@ test "a measurement is refused wherever a condition reads it" {
   }
 }
 
-test "a measurement is refused under its column's other name too" {
+test "a condition can't read a measurement by its column's other name" {
   check = each(Check.all)
   measured: (Text, Text) = each((check.name, "Meter 1"), ("Meter 1", check.name))
   options: List<(Text, Text)> = [("genre", "Category"), measured]

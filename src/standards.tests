@@ -49,7 +49,7 @@ test "a check that no profile gives a target has the house's" {
   expect not standards.allows(-16.0, :true_peak, fields)
 }
 
-test "if none applies, a level has to suit each open profile and the house" {
+test "if no profile applies, a level has to suit each open profile and the house" {
   standards = Standards {
     house,
     profiles: [

@@ -11,13 +11,13 @@ fn waiver(id: Str, covered: [Check], texts: [Str]) -> Waiver {
 }
 
 // Judges a row that has the three measurements, a genre and a source.
-fn verdict(row: Str, saved: [Waiver]) -> Verdict {
+fn verdict(row: Str, waivers: [Waiver]) -> Verdict {
   header = "program,integrated_loudness,true_peak,loudness_range,genre,source"
-  judge(log.read("{header}\nP,{row}")[0], Standards { house, profiles: [] }, saved)
+  judge(log.read("{header}\nP,{row}")[0], Standards { house, profiles: [] }, waivers)
 }
 
-fn outcomes(row: Str, saved: [Waiver]) -> List<(Check, Outcome)> {
-  verdict(row, saved).failures.map(failure => (failure.check, failure.outcome))
+fn outcomes(row: Str, waivers: [Waiver]) -> List<(Check, Outcome)> {
+  verdict(row, waivers).failures.map(failure => (failure.check, failure.outcome))
 }
 
 const is_music = `genre = "music"`
@@ -31,38 +31,38 @@ test "each check is held to its own target" {
 }
 
 test "a waiver waives only the checks that it covers" {
-  saved = [waiver("M", [:loudness_range], [is_music])]
-  expect outcomes("-23,0,20,music,", saved)
+  waivers = [waiver("M", [:loudness_range], [is_music])]
+  expect outcomes("-23,0,20,music,", waivers)
     == [(:true_peak, :to_fix([])), (:loudness_range, :waived(["M"]))]
-  expect verdict("-23,0,20,music,", saved).status() == :fix
-  expect verdict("-23,-2,20,music,", saved).status() == :waived
-  expect verdict("-23,-2,10,music,", saved).status() == :pass
+  expect verdict("-23,0,20,music,", waivers).status() == :fix
+  expect verdict("-23,-2,20,music,", waivers).status() == :waived
+  expect verdict("-23,-2,10,music,", waivers).status() == :pass
 }
 
 test "every condition has to match, and in one waiver" {
-  saved = [
+  waivers = [
     waiver("A", [:true_peak], [is_music, is_archive]),
     waiver("B", [:true_peak], [`genre = "sport"`, `source = "live"`]),
   ]
 
-  expect outcomes("-23,0,10,music,archive", saved) == [(:true_peak, :waived(["A"]))]
-  expect outcomes(each("-23,0,10,music,live", "-23,0,10,sport,archive"), saved)
+  expect outcomes("-23,0,10,music,archive", waivers) == [(:true_peak, :waived(["A"]))]
+  expect outcomes(each("-23,0,10,music,live", "-23,0,10,sport,archive"), waivers)
     == [(:true_peak, :to_fix([]))]
 }
 
 test "a failure that two waivers match is listed once, and cites each once" {
-  saved = [waiver("Z", [:true_peak, :true_peak], [is_music]), waiver("A", [:true_peak], ["true"])]
-  expect outcomes("-23,0,10,music,", saved) == [(:true_peak, :waived(["Z", "A"]))]
+  waivers = [waiver("Z", [:true_peak, :true_peak], [is_music]), waiver("A", [:true_peak], ["true"])]
+  expect outcomes("-23,0,10,music,", waivers) == [(:true_peak, :waived(["Z", "A"]))]
 }
 
 test "an undecided condition leaves a note on the failures that its waiver covers" {
-  saved = [waiver("A", [:true_peak], [is_music, is_archive])]
+  waivers = [waiver("A", [:true_peak], [is_music, is_archive])]
   note = Note { id: "A", condition: is_archive, gaps: [:missing("source")] }
-  expect outcomes("-23,0,20,{each("music", "news")},", saved)
+  expect outcomes("-23,0,20,{each("music", "news")},", waivers)
     == [(:true_peak, :to_fix([note])), (:loudness_range, :to_fix([]))]
 }
 
 test "an undecided waiver doesn't block one that matches" {
-  saved = [waiver("A", [:true_peak], [is_archive]), waiver("M", [:true_peak], [is_music])]
-  expect outcomes("-23,0,10,music,", saved) == [(:true_peak, :waived(["M"]))]
+  waivers = [waiver("A", [:true_peak], [is_archive]), waiver("M", [:true_peak], [is_music])]
+  expect outcomes("-23,0,10,music,", waivers) == [(:true_peak, :waived(["M"]))]
 }

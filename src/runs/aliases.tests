@@ -37,7 +37,7 @@ test "a meter's log is read by its own headings, and reported by the checks' nam
   })
 }
 
-test "a waiver may use either name, and its note uses the same one" with scenarios {
+test "a waiver may use either of a column's names, and its note uses the same one" with scenarios {
   lines = [
     "program,integrated_loudness,Max TP,loudness_range,Category",
     "final,-23.0,-0.5,9.0,sport",
@@ -69,7 +69,7 @@ test "a waiver may use either name, and its note uses the same one" with scenari
   })
 }
 
-test "a note has both names if its condition does" with scenarios {
+test "a note has both of a column's names if its condition does" with scenarios {
   both = "year < 1990 or Made > 2020"
   with_example(() => {
     outcome = run_on(
@@ -83,7 +83,7 @@ test "a note has both names if its condition does" with scenarios {
   })
 }
 
-test "a profile may use either name" with scenarios {
+test "a profile may use either of a column's names" with scenarios {
   loudness = `"integrated_loudness": {"target": -24.0, "tolerance": 2.0}`
   profiles: List<Text> = [
     stream,
@@ -133,7 +133,8 @@ const one_pass = CommandResult {
   stdout: "news: PASS\n1 program: 1 passed, 0 waived, 0 to fix\n",
 }
 
-test "a name ends at the first =, loses its spaces, and may be its own heading" with scenarios {
+test "a --column's name ends at the first =, loses its spaces, and may be its own heading"
+    with scenarios {
   lines = [
     "program, I (gate=-10) ,I (gate=-8),true_peak,loudness_range",
     "news,-22.5,-22.1,-2.0,9.0",
@@ -144,7 +145,7 @@ test "a name ends at the first =, loses its spaces, and may be its own heading" 
   })
 }
 
-test "a name may start with a dash, if it's joined to the option" with scenarios {
+test "a --column's name may start with a dash, if it's joined to the option" with scenarios {
   with_example(() => {
     write_file("log.csv", "{measured_columns}\nnews,-23.0,-2.0,9.0\n")
     expect run_command("{arguments} --column=-x=program") == one_pass

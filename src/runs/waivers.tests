@@ -171,7 +171,8 @@ test "a quoted date or an empty text is refused, in a waiver or a profile" with 
   })
 }
 
-test "what only resembles a slip is read as usual" with scenarios {
+test "a search for a date, a quoted non-date and a cell of two lines aren't taken for slips"
+    with scenarios {
   lines = [
     "{measured_columns},aired,reel,source,notes",
     "morning,-30.0,-2.0,8.0,2027-06-30T10:00:00Z,2027-02-30,studio,\"1,2,3,4\n5,6,7,8\"",
