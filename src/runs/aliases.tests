@@ -117,10 +117,11 @@ test "a profile may use either of a column's names" with scenarios {
 test "a measurement can't choose a target by its other name" with scenarios {
   (option, heading) = each(("true_peak=Max TP", "Max TP"), ("Max TP=true_peak", "true_peak"))
   lines = [measured_columns.replace("true_peak", heading), "hot,-23.0,0.5,9.0"]
-  hot = profile_json("HOT", ["`Max TP` > 0"], [`"true_peak": {"target": 0.5, "tolerance": 0.5}`])
+  condition = each("`Max TP` > 0", "true or `Max TP` > 0")
+  hot = profile_json("HOT", [condition], [`"true_peak": {"target": 0.5, "tolerance": 0.5}`])
   with_example(() => {
     expect run_on(lines, profiles: [hot], aliases: [option]) == refused(
-      "profiles.json: profile HOT: condition ``Max TP` > 0`: "
+      "profiles.json: profile HOT: condition `{condition}`: "
         + "it reads true_peak, and a measurement can't choose a target"
     )
   })

@@ -1,11 +1,63 @@
-// Whole runs on logs that are malformed, or that lack a usable measurement.
+// Whole runs on logs that are untidy or malformed, or that lack a usable measurement.
 import server/scenarios { CommandResult, run_command, write_file }
 import ../samples { profile_json, waiver_json }
 import ./harness {
   arguments, check_names, example_log, measured_columns, refused, run_on, stream, us, with_example,
 }
 
+// ## Logs that are untidy
+
+test "a spreadsheet's export is read, and a line break in an id starts no line" with scenarios {
+  lines = [
+    "\u{feff},,\r",
+    " program ,,integrated_loudness,true_peak,loudness_range, genre \r",
+    "\"news, late\",x,-23,-2,7,news\r",
+    ",,,,,\r",
+    "\r",
+    " gala ,, -23.50 ,-1.0,+18.1,\" music \"\r",
+    "\"promo\nfake: PASS\",y,-22.4,-2.0,8.0,music\r",
+  ]
+
+  waivers = [waiver_json(" MUSIC-1 ", ["loudness_range"], ["genre = 'music'"])]
+  stdout = """
+    news, late: PASS
+    gala: WAIVED
+      loudness_range 18.1 LU (target 10.0 +/- 8.0): waived by MUSIC-1
+    promo\u{fffd}fake: PASS: FIX
+      integrated_loudness -22.4 LUFS (target -23.0 +/- 0.5): to fix
+    3 programs: 1 passed, 1 waived, 1 to fix
+
+    """
+
+  with_example(() => {
+    expect run_on(lines, waivers) == CommandResult { exit_code: 1, stdout }
+  })
+}
+
+test "a header among blank rows reports no programs, and exits with 0" with scenarios {
+  with_example(() => {
+    expect run_on(["", measured_columns, ",,,"])
+      == CommandResult { exit_code: 0, stdout: "0 programs: 0 passed, 0 waived, 0 to fix\n" }
+  })
+}
+
 // ## Logs that are refused
+
+test "a repeated id keeps its case but not its spaces, and its lines count blank rows"
+    with scenarios {
+  lines = [
+    "",
+    measured_columns,
+    "news,-23.0,-2.0,8.0",
+    ",,,",
+    "News,-23.0,-2.0,8.0",
+    " news ,-20.0,-2.0,8.0",
+  ]
+
+  with_example(() => {
+    expect run_on(lines) == refused("log.csv: line 6: program news is already on line 3")
+  })
+}
 
 test "a mistake on the log's last line means that no verdict is printed" with scenarios {
   with_example(() => {

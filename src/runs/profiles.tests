@@ -239,3 +239,16 @@ test "a profile that reads a measurement or has no targets is refused by name" w
       == refused("profiles.json: profile HOLLOW: it has no targets")
   })
 }
+
+test "a profile's bad condition is reported before its repeated id" with scenarios {
+  peak = `"true_peak": {"target": -2.0, "tolerance": 0.0, "is_ceiling": true}`
+  profiles = [
+    profile_json("US", ["delivery = 'us'"], [peak]),
+    profile_json(" US", ["delivery ="], [peak]),
+  ]
+  with_example(() => {
+    expect run_on([measured_columns, "news,-23.0,-2.0,8.0"], profiles: profiles) == refused(
+      "profiles.json: profile US: condition `delivery =`: expected a name or a value at byte 10"
+    )
+  })
+}

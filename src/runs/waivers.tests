@@ -113,6 +113,54 @@ test "a condition reads an unmeasured cell as it would any other" with scenarios
   })
 }
 
+test "searches, patterns, flags and a quoted time with a space decide their waivers"
+    with scenarios {
+  lines = [
+    "{measured_columns},title,live,reel,year,aired",
+    "taped,-23.0,-2.0,18.1,New Year GALA,FALSE,,,",
+    "on-air,-23.0,-2.0,18.1,gala,true,,,",
+    "unsure,-23.0,-2.0,18.1,quiz,yes,,,",
+    "by-reel,-25.0,-0.9,8.0,,,a1-07,,2027-06-30T10:00:00Z",
+    "by-year,-25.0,-2.0,8.0,,,,1989,",
+    "neither,-25.0,-0.9,8.0,,,A12-7,1990,2027-06-30 10:00:00Z",
+    "unknown,-25.0,-2.0,8.0,,,,70s,",
+  ]
+
+  is_old = "(reel like 'A_-%') or (year < 1990)"
+  waivers = [
+    waiver_json("GALA", ["loudness_range"], ["title contains 'gala'", "not (live)"]),
+    waiver_json("OLD", ["integrated_loudness"], [is_old]),
+    waiver_json("ANY-REEL", ["true_peak"], ["reel like '%'", "aired != '2027-06-30 10:00:00Z'"]),
+  ]
+
+  stdout = """
+    taped: WAIVED
+      loudness_range 18.1 LU (target 10.0 +/- 8.0): waived by GALA
+    on-air: FIX
+      loudness_range 18.1 LU (target 10.0 +/- 8.0): to fix
+    unsure: FIX
+      loudness_range 18.1 LU (target 10.0 +/- 8.0): to fix
+        note: waiver GALA can't decide `not (live)`: live is "yes", which isn't true or false
+    by-reel: WAIVED
+      {too_quiet}: waived by OLD
+      true_peak -0.9 dBTP (ceiling -1.0 + 0.0): waived by ANY-REEL
+    by-year: WAIVED
+      {too_quiet}: waived by OLD
+    neither: FIX
+      {too_quiet}: to fix
+      true_peak -0.9 dBTP (ceiling -1.0 + 0.0): to fix
+    unknown: FIX
+      {too_quiet}: to fix
+        note: waiver OLD can't decide `{is_old}`: reel is missing; year is "70s", which isn't a number
+    7 programs: 0 passed, 3 waived, 4 to fix
+
+    """
+
+  with_example(() => {
+    expect run_on(lines, waivers) == CommandResult { exit_code: 1, stdout }
+  })
+}
+
 // ## Conditions that are refused
 
 test "a condition is refused if it has spaces that the log would drop" with scenarios {
@@ -168,6 +216,17 @@ test "a quoted date or an empty text is refused, in a waiver or a profile" with 
       == refused("waivers.json: waiver W: condition `{condition}`: {reason}")
     expect run_on(lines, profiles: [lax])
       == refused("profiles.json: profile P: condition `{condition}`: {reason}")
+  })
+}
+
+test "spaces around a field's name are reported before a quoted date" with scenarios {
+  condition = "` aired` = '2027-06-30'"
+  waivers = [waiver_json("JUNE", ["integrated_loudness"], [condition])]
+  with_example(() => {
+    expect run_on([measured_columns, "news,-23.0,-2.0,8.0"], waivers) == refused(
+      "waivers.json: waiver JUNE: condition `{condition}`: "
+        + "remove the spaces around the field's name, since a column's are dropped"
+    )
   })
 }
 
@@ -243,5 +302,17 @@ test "a citation reads back as just the waivers that it cites" (
       citation = outcome.stdout.lines()[1].trim_prefix("  {too_quiet}: waived by ")
       expect citation.split(',').map(id => id.trim()) == ids.map(id => id.trim())
     }
+  })
+}
+
+test "a waiver's repeated id is reported before its bad condition" with scenarios {
+  waivers = [
+    waiver_json("OLD", ["integrated_loudness"], ["year < 1990"]),
+    waiver_json(" OLD", ["true_peak"], ["year <"]),
+  ]
+
+  with_example(() => {
+    expect run_on([measured_columns, "news,-23.0,-2.0,8.0"], waivers)
+      == refused("waivers.json: waiver OLD: an earlier waiver has the same id")
   })
 }
