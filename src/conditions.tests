@@ -102,6 +102,22 @@ test "a condition that no program could decide is refused" {
   expect refusal(each("`` = 1", "` ` in (1)")) == "a field's name can't be blank"
 }
 
+test "of two mistakes in a comparison, the same one is always reported" {
+  (condition, reason) = each(
+    ("'a' < 'b'", "text can't be used with <"),
+    ("` x` < ' a'", "text can't be used with <"),
+    ("^x = y", "compare a field with a value"),
+    ("^` x` contains 7", "a field can't begin with ^"),
+    ("` ` = ' a'", "a field's name can't be blank"),
+    ("` x` starts_with ''", "remove the spaces around the field's name"),
+    ("` x` like 7", "remove the spaces around the field's name"),
+    ("` x` in (null)", "null can only come after = or !="),
+    ("x = '2027-06-30 '", "remove the spaces around the text"),
+  )
+
+  expect refusal(condition).starts_with(reason)
+}
+
 // Places in a condition for a comparison, even where it can't matter.
 const frames: List<Text> = ["IT", "not IT", "true or IT", "false and (a or not (IT))"]
 

@@ -120,3 +120,27 @@ test "an unknown name, a repeated name or a null is refused" {
     expect read_entries([profile_json("P", ["a"], targets)]) fails json.Error { .. }
   }
 }
+
+test "of two mistakes in a profile, the same one is always reported, and a repeated id comes last" {
+  first = profile_json("P", ["a"], [peak])
+  expect read_entries([profile_json("A, B", [], [])]) fails InvalidProfile {
+    problem: :comma_in_id,
+    ..,
+  }
+
+  expect read_entries([first, profile_json("P", [], [])]) fails InvalidProfile {
+    problem: :no_conditions,
+    ..,
+  }
+
+  expect read_entries([first, profile_json("P", ["b ="], [])]) fails InvalidProfile {
+    problem: :no_targets,
+    ..,
+  }
+
+  two_bad = profile_json("P", ["true_peak < 0", "b ="], [peak])
+  expect read_entries([first, two_bad]) fails InvalidProfile {
+    problem: :reads_measurement(_, _),
+    ..,
+  }
+}

@@ -1,3 +1,5 @@
+import ./samples { waiver_json }
+
 const music = `{"id": "M", "checks": ["loudness_range"], "conditions": ["genre = \"music\""]}`
 const archive = `{"id": "A", "checks": ["true_peak", "loudness_range"], "conditions": ["a", "b"]}`
 
@@ -40,4 +42,17 @@ test "an unknown check, an unknown name or a repeated name is refused" {
   expect read("[{music.replace("loudness_range", "range")}]") fails json.Error { .. }
   extra = each(`"expires": "2020-01-01"`, `"conditions": ["true"]`)
   expect read("[{music.trim_suffix("}")}, {extra}}]") fails json.Error { .. }
+}
+
+test "a waiver's id is reported before its checks, and those before its conditions" {
+  expect read("[{waiver_json("A, B", [], [])}]") fails InvalidWaiver { problem: :comma_in_id, .. }
+  expect read("[{music}, {waiver_json("M", [], [])}]") fails InvalidWaiver {
+    problem: :repeated_id,
+    ..,
+  }
+
+  expect read("[{waiver_json("X", [], each([], ["b ="]))}]") fails InvalidWaiver {
+    problem: :no_checks,
+    ..,
+  }
 }
