@@ -1,9 +1,10 @@
-// A waiver's conditions, such as `genre = "music"`, and whether a program meets one.
+// The conditions of waivers and profiles, such as `genre = "music"`, and whether a program meets
+// one.
 //
 // The log's cells have no types, so each is read as the kind of value that it's compared with. The
 // cell 1917 is then text in `title = "1917"`, and a number in `year < 1990`.
 import decimal
-import filters { Filter, Operand, Value }
+import filters { Comparison, Filter, Name, Operand, Value }
 import time
 import unicode
 import ./aliases { Aliases }
@@ -67,30 +68,51 @@ fn bind(filter: Filter) -> Clause {
   }
 }
 
-fn bind_comparison(left: Operand, comparison: filters.Comparison, right: Operand) -> Test {
+// `:equal` also stands for `!=` and `in`. The parser gives `a != b` as `not a = b`, and `bind`
+// makes an `=` of each value in a list.
+fn bind_comparison(left: Operand, comparison: Comparison, right: Operand) -> Test {
   claim if succeeds { result.says(left, comparison, right) }
 
-  // As text, "-2.0" comes after "-1.0".
+  // The order of these decides which of two mistakes is reported.
+  check_ordering(left, comparison, right)
+  (name, value) = field_and_value(left, right)
+  kind = kind_of(value) else fail null_comparison()
+  check_field(name)
+  is_value_last = left is :field(_)
+  check_value(value, comparison, is_value_last)
+
+  filter: Filter = if is_value_last {
+    :compare(left, comparison, :value(value))
+  } else {
+    :compare(:value(value), comparison, right)
+  }
+
+  Test { field: name.text, kind, filter }
+}
+
+// Text can't be put in order, since as text "-2.0" comes after "-1.0".
+fn check_ordering(left: Operand, comparison: Comparison, right: Operand) {
   if comparison is :less | :at_most | :greater | :at_least
       and (left is :value(:text(_)) or right is :value(:text(_))) {
     fail InvalidCondition {
       reason: "text can't be used with <, <=, > or >=. Write a number or a date without quotes",
     }
   }
+}
 
-  (name, written) = match (left, right) {
+// Takes the two sides in either order.
+fn field_and_value(left: Operand, right: Operand) -> (Name, Value) {
+  match (left, right) {
+    // A number's cell is read as a decimal, and two of those can always be compared.
+    (:field(name), :value(:int(whole))) | (:value(:int(whole)), :field(name)) =>
+      (name, :decimal(decimal.Unbounded.of_int(whole)))
     (:field(name), :value(value)) | (:value(value), :field(name)) => (name, value)
     else => fail InvalidCondition { reason: "compare a field with a value, and put text in quotes" }
   }
+}
 
-  // A number's cell is read as a decimal, and two of those can always be compared.
-  value: Value = if written is :int(whole) {
-    :decimal(decimal.Unbounded.of_int(whole))
-  } else {
-    written
-  }
-
-  kind = kind_of(value) else fail null_comparison()
+// Refuses a name that no column could have.
+fn check_field(name: Name) {
   if name.levels_up > 0 {
     fail InvalidCondition { reason: "a field can't begin with ^" }
   }
@@ -105,39 +127,38 @@ fn bind_comparison(left: Operand, comparison: filters.Comparison, right: Operand
       reason: "remove the spaces around the field's name, since a column's are dropped",
     }
   }
+}
 
-  if value is :text(text) and has_stray_space(text, comparison) {
+// Refuses a value that the comparison can't take, or a text that's plainly a slip.
+fn check_value(value: Value, comparison: Comparison, is_value_last: Bool) {
+  :text(text) = value else {
+    if comparison is :contains | :starts_with | :like {
+      fail InvalidCondition { reason: "{comparison.name} needs text in quotes" }
+    }
+
+    return
+  }
+
+  if has_stray_space(text, comparison) {
     fail InvalidCondition {
       reason: "remove the spaces around the text, since a cell's are dropped",
     }
   }
 
   // As text, a day is unequal to every time on that day.
-  if comparison is :equal and value is :text(text) and spells_date_or_time(text) {
+  if comparison is :equal and spells_date_or_time(text) {
     fail InvalidCondition { reason: "{text} would be compared as text. Write it without quotes" }
   }
 
   // Every cell would match it.
-  if comparison is :contains | :starts_with and right is :value(:text("")) {
+  if comparison is :contains | :starts_with and is_value_last and text.is_empty() {
     fail InvalidCondition { reason: "the text after {comparison.name} is empty" }
   }
-
-  if comparison is :contains | :starts_with | :like and kind is not :text {
-    fail InvalidCondition { reason: "{comparison.name} needs text in quotes" }
-  }
-
-  filter: Filter = if left is :field(_) {
-    :compare(left, comparison, :value(value))
-  } else {
-    :compare(:value(value), comparison, right)
-  }
-
-  Test { field: name.text, kind, filter }
 }
 
 // Whether the text has a space where the cell begins or ends. No cell has one there, so
 // `genre != "news "` would be met by every program, even one that's logged as "news ".
-fn has_stray_space(text: Str, comparison: filters.Comparison) -> Bool {
+fn has_stray_space(text: Str, comparison: Comparison) -> Bool {
   match comparison {
     :contains => false
     :starts_with => text.chars.first() is some(first) and first.is_space()
@@ -316,7 +337,7 @@ spec fn Clause.says(self, filter: Filter) -> Bool {
   }
 }
 
-spec fn Test.says(self, left: Operand, comparison: filters.Comparison, right: Operand) -> Bool {
+spec fn Test.says(self, left: Operand, comparison: Comparison, right: Operand) -> Bool {
   @filter is :compare(own_left, own_comparison, own_right)
     and own_comparison == comparison
     and @has_side(own_left, left)
