@@ -7,12 +7,13 @@ import scan
 import system
 import ./aliases
 import ./checks
+import ./entries { InvalidEntry }
 import ./log { InvalidLog, Program }
-import ./profiles { InvalidProfile }
+import ./profiles
 import ./report
 import ./standards { Standards }
 import ./verdicts { Status, Verdict }
-import ./waivers { InvalidWaiver, Waiver }
+import ./waivers { Waiver }
 
 // Applies saved waivers to a loudness measurement log, and prints a verdict for each program. Exits
 // with 1 if a program has a failure to fix, and with 2 if an argument or a file can't be used.
@@ -37,7 +38,7 @@ data BadInput { message: Text }
 
 fn load<T: Owned>(
   file: cli.File,
-  parse: fn(Str) -> T fails json.Error | ParseError | InvalidLog | InvalidWaiver | InvalidProfile,
+  parse: fn(Str) -> T fails json.Error | ParseError | InvalidLog | InvalidEntry,
 ) -> T {
   text = io.read_text(file.path()) catch e { fail BadInput { message: e.unquoted() } }
   parse(text) catch e {

@@ -4,7 +4,7 @@ import unicode
 import ./aliases { Aliases, no_aliases }
 import ./checks { Check, Target }
 import ./conditions { Condition }
-import ./waivers { Id }
+import ./entries { Id, InvalidEntry, Label }
 
 pub data Profile { id: Text, conditions: List<Condition>, is_waivable: Bool, targets: Overrides }
 
@@ -24,33 +24,6 @@ pub fn Overrides.of(self, check: Check) -> Target? {
 data Entry { id: Id, conditions: List<Text>, is_waivable: Bool = true, targets: Overrides? }
 Entry is Json
 
-pub data InvalidProfile { id: Text, problem: Problem }
-
-pub type Problem =
-  | repeated_id
-  | comma_in_id
-  | no_targets
-  | no_conditions
-  | bad_condition(text: Text, reason: Text)
-  | reads_measurement(text: Text, check: Check)
-
-pub InvalidProfile is Shown {
-  fn text(self) -> Text {
-    reason = match @problem {
-      :repeated_id => "an earlier profile has the same id"
-      :comma_in_id => "its id has a comma, so it would be named like two profiles"
-      :no_targets => "it has no targets"
-      :no_conditions =>
-        "it has no conditions. To apply it to every program, give it the condition true"
-      :bad_condition(text, why) => "condition `{text}`: {why}"
-      :reads_measurement(text, check) =>
-        "condition `{text}`: it reads {check.name}, and a measurement can't choose a target"
-    }
-
-    "profile {@id}: {reason}"
-  }
-}
-
 // Returns every profile in the order of the file, or fails at the first mistake.
 pub fn read(text: Str, aliases: Aliases = no_aliases) -> List<Profile> {
   claim if succeeds { has_unique_ids(result) }
@@ -60,57 +33,53 @@ pub fn read(text: Str, aliases: Aliases = no_aliases) -> List<Profile> {
 
   // No profile loses a condition, a target or its ban on waivers, and none is left out.
   claim if succeeds {
-    any json.decode_strict<List<Entry>>(given) returned entries {
+    any json.decode_strict<List<Entry>>(given) returned written {
       given == text
-        and result.size == entries.size
-        and every at, profile in result { is_entry(profile, entries[at]) }
+        and result.size == written.size
+        and every at, profile in result { is_entry(profile, written[at]) }
     }
   }
 
-  entries = json.decode_strict<List<Entry>>(text)
+  written = json.decode_strict<List<Entry>>(text)
   var profiles = List<Profile>(), ids = Set<Text>()
-  for entry in entries {
-    profile = read_entry(entry, aliases)
-    if ids.has(profile.id) {
-      fail InvalidProfile { id: profile.id, problem: :repeated_id }
-    }
+  for entry in written {
+    // This isn't needed, but without it the proof takes a long search.
+    invariant every id: Text { profiles.count(profile => profile.id == id) == Int(ids.has(id)) }
 
-    ids.add(profile.id)
-    profiles.push(profile)
+    label = entries.read_label(:profile, entry.id)
+    profiles.push(read_entry(label, entry, aliases))
+    entries.add_id(label, edit ids)
   }
 
   profiles
 }
 
-fn read_entry(entry: Entry, aliases: Aliases) -> Profile {
+fn read_entry(label: Label, entry: Entry, aliases: Aliases) -> Profile {
+  proved require label.id == unicode.trim(entry.id)
   claim if succeeds {
     is_entry(result, entry) and ignores_measurements(result, aliases)
   }
 
-  id = unicode.trim(entry.id)
-  if id.has(',') { fail InvalidProfile { id, problem: :comma_in_id } }
-  if entry.conditions.is_empty() { fail InvalidProfile { id, problem: :no_conditions } }
-  targets = entry.targets else fail InvalidProfile { id, problem: :no_targets }
+  entries.require_conditions(label, entry.conditions)
+  targets = entry.targets else fail InvalidEntry { label, problem: :no_targets }
   if Check.all.all(check => targets.of(check) is none) {
-    fail InvalidProfile { id, problem: :no_targets }
+    fail InvalidEntry { label, problem: :no_targets }
   }
 
-  parsed = entry.conditions.map(condition => read_condition(condition, id, aliases))
-  Profile { id, conditions: parsed, is_waivable: entry.is_waivable, targets }
+  parsed = entry.conditions.map(condition => read_target_condition(label, condition, aliases))
+  Profile { id: label.id, conditions: parsed, is_waivable: entry.is_waivable, targets }
 }
 
-fn read_condition(text: Str, id: Str, aliases: Aliases) -> Condition {
+// A condition that chooses a target has one more rule than a waiver's: it can't read a measurement.
+fn read_target_condition(label: Label, text: Str, aliases: Aliases) -> Condition {
   claim if succeeds {
     result.text == text and names_no_measurement(result, aliases)
   }
 
-  condition = conditions.parse(text) catch e {
-    fail InvalidProfile { id, problem: :bad_condition(text, e.reason) }
-  }
-
+  condition = entries.read_condition(label, text)
   for check in Check.all {
     if aliases.synonyms(check.name).any(name => condition.reads(name)) {
-      fail InvalidProfile { id, problem: :reads_measurement(text, check) }
+      fail InvalidEntry { label, problem: :reads_measurement(text, check) }
     }
   }
 

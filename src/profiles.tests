@@ -30,13 +30,13 @@ test "a profile has a target for just the checks that it names" {
 
 test "each profile needs an id of its own, with no comma" {
   twin = profile_json(each("P", " P "), ["b"], [peak])
-  expect read_entries([profile_json("P", ["a"], [peak]), twin]) fails InvalidProfile {
-    id: "P",
+  expect read_entries([profile_json("P", ["a"], [peak]), twin]) fails InvalidEntry {
+    label: Label { kind: :profile, id: "P" },
     problem: :repeated_id,
   }
 
-  expect read_entries([profile_json("A, B", ["a"], [peak])]) fails InvalidProfile {
-    id: "A, B",
+  expect read_entries([profile_json("A, B", ["a"], [peak])]) fails InvalidEntry {
+    label: Label { kind: :profile, id: "A, B" },
     problem: :comma_in_id,
   }
 
@@ -49,18 +49,21 @@ test "a profile with no targets is refused by its id" {
     `{"id":"P","conditions":["a"],"targets":null}`,
     `{"id":"P","conditions":["a"]}`,
   )
-  expect read_entries([hollow]) fails InvalidProfile { id: "P", problem: :no_targets }
+  expect read_entries([hollow]) fails InvalidEntry {
+    label: Label { kind: :profile, id: "P" },
+    problem: :no_targets,
+  }
 }
 
 test "a profile with no conditions or a bad one is refused by its id" {
-  expect read_entries([profile_json("P", [], [peak])]) fails InvalidProfile {
-    id: "P",
+  expect read_entries([profile_json("P", [], [peak])]) fails InvalidEntry {
+    label: Label { kind: :profile, id: "P" },
     problem: :no_conditions,
   }
 
   bad = each("b =", "genre = music", "year < '1990'", "genre != 'news '")
-  expect read_entries([profile_json("P", ["a", bad], [peak])]) fails InvalidProfile {
-    id: "P",
+  expect read_entries([profile_json("P", ["a", bad], [peak])]) fails InvalidEntry {
+    label: Label { kind: :profile, id: "P" },
     problem: :bad_condition(_, _),
   }
 }
@@ -70,8 +73,8 @@ test "no part of a profile's condition can read a measurement" {
   comparison = each("X < -18", "-18 = `X`", "X not in (1, 2)", "X contains 'inf'", "X")
   frame = each("IT", "not IT", "true or IT", "false and (a or not (IT))")
   condition = frame.replace("IT", comparison.replace("X", check.name))
-  expect read_entries([profile_json("P", ["a", condition], [peak])]) fails InvalidProfile {
-    id: "P",
+  expect read_entries([profile_json("P", ["a", condition], [peak])]) fails InvalidEntry {
+    label: Label { kind: :profile, id: "P" },
     problem: :reads_measurement(_, _),
   }
 }
@@ -81,8 +84,8 @@ test "a condition can't read a measurement by its column's other name" {
   measured: (Text, Text) = each((check.name, "Meter 1"), ("Meter 1", check.name))
   options: List<(Text, Text)> = [("genre", "Category"), measured]
   condition = each("`Meter 1` < 0", "true or not (`Meter 1` in (1, 2))", "{check.name} < 0")
-  expect read_entries([profile_json("P", ["a", condition], [peak])], options) fails InvalidProfile {
-    id: "P",
+  expect read_entries([profile_json("P", ["a", condition], [peak])], options) fails InvalidEntry {
+    label: Label { kind: :profile, id: "P" },
     problem: :reads_measurement(_, _),
   }
 
@@ -123,24 +126,21 @@ test "an unknown name, a repeated name or a null is refused" {
 
 test "of two mistakes in a profile, the same one is always reported, and a repeated id comes last" {
   first = profile_json("P", ["a"], [peak])
-  expect read_entries([profile_json("A, B", [], [])]) fails InvalidProfile {
+  expect read_entries([profile_json("A, B", [], [])]) fails InvalidEntry {
     problem: :comma_in_id,
     ..,
   }
 
-  expect read_entries([first, profile_json("P", [], [])]) fails InvalidProfile {
+  expect read_entries([first, profile_json("P", [], [])]) fails InvalidEntry {
     problem: :no_conditions,
     ..,
   }
 
-  expect read_entries([first, profile_json("P", ["b ="], [])]) fails InvalidProfile {
+  expect read_entries([first, profile_json("P", ["b ="], [])]) fails InvalidEntry {
     problem: :no_targets,
     ..,
   }
 
   two_bad = profile_json("P", ["true_peak < 0", "b ="], [peak])
-  expect read_entries([first, two_bad]) fails InvalidProfile {
-    problem: :reads_measurement(_, _),
-    ..,
-  }
+  expect read_entries([first, two_bad]) fails InvalidEntry { problem: :reads_measurement(_, _), .. }
 }

@@ -3,37 +3,13 @@ import json { Json }
 import unicode
 import ./checks { Check }
 import ./conditions { Condition }
+import ./entries { Id, InvalidEntry }
 
 pub data Waiver { id: Text, checks: List<Check>, conditions: List<Condition> }
 
 // A waiver as the file has it.
 data Entry { id: Id, checks: List<Check>, conditions: List<Text> }
 Entry is Json
-
-pub type Id = Text where not unicode.trim(it).is_empty(), "can't be blank"
-
-pub data InvalidWaiver { id: Text, problem: Problem }
-
-pub type Problem =
-  | repeated_id
-  | comma_in_id
-  | no_checks
-  | no_conditions
-  | bad_condition(text: Text, reason: Text)
-
-pub InvalidWaiver is Shown {
-  fn text(self) -> Text {
-    reason = match @problem {
-      :repeated_id => "an earlier waiver has the same id"
-      :comma_in_id => "its id has a comma, so it would be cited like two waivers"
-      :no_checks => "it covers no checks"
-      :no_conditions => "it has no conditions. To waive every program, give it the condition true"
-      :bad_condition(text, why) => "condition `{text}`: {why}"
-    }
-
-    "waiver {@id}: {reason}"
-  }
-}
 
 // Returns every waiver in the order of the file, or fails at the first mistake. Unknown names are
 // refused, since one may be a restriction that its author expects to apply.
@@ -42,31 +18,26 @@ pub fn read(text: Str) -> List<Waiver> {
 
   // No waiver loses a condition or gains a check on its way in, and none is left out.
   claim if succeeds {
-    any json.decode_strict<List<Entry>>(given) returned entries {
+    any json.decode_strict<List<Entry>>(given) returned written {
       given == text
-        and result.size == entries.size
-        and every at, waiver in result { is_entry(waiver, entries[at]) }
+        and result.size == written.size
+        and every at, waiver in result { is_entry(waiver, written[at]) }
     }
   }
 
-  entries = json.decode_strict<List<Entry>>(text)
+  written = json.decode_strict<List<Entry>>(text)
   var waivers = List<Waiver>(), ids = Set<Text>()
-  for at, entry in entries {
+  for at, entry in written {
     invariant waivers.size == at
-      and every done, waiver in waivers { is_entry(waiver, entries[done]) }
+      and every done, waiver in waivers { is_entry(waiver, written[done]) }
     invariant every id: Text { waivers.count(waiver => waiver.id == id) == Int(ids.has(id)) }
 
-    id = unicode.trim(entry.id)
-    if ids.has(id) { fail InvalidWaiver { id, problem: :repeated_id } }
-    if id.has(',') { fail InvalidWaiver { id, problem: :comma_in_id } }
-    if entry.checks.is_empty() { fail InvalidWaiver { id, problem: :no_checks } }
-
-    // Every program would meet all of an empty list, which is too much to grant by accident.
-    if entry.conditions.is_empty() { fail InvalidWaiver { id, problem: :no_conditions } }
-
-    ids.add(id)
-    parsed = entry.conditions.map(condition => read_condition(condition, id))
-    waivers.push(Waiver { id, checks: entry.checks, conditions: parsed })
+    label = entries.read_label(:waiver, entry.id)
+    entries.add_id(label, edit ids)
+    if entry.checks.is_empty() { fail InvalidEntry { label, problem: :no_checks } }
+    entries.require_conditions(label, entry.conditions)
+    parsed = entry.conditions.map(condition => entries.read_condition(label, condition))
+    waivers.push(Waiver { id: label.id, checks: entry.checks, conditions: parsed })
   }
 
   waivers
@@ -81,12 +52,4 @@ spec fn is_entry(waiver: Waiver, entry: Entry) -> Bool {
 
 pub spec fn has_unique_ids(waivers: [Waiver]) -> Bool {
   every id: Text { waivers.count(waiver => waiver.id == id) <= 1 }
-}
-
-fn read_condition(text: Str, id: Str) -> Condition {
-  claim if succeeds { result.text == text }
-
-  conditions.parse(text) catch e {
-    fail InvalidWaiver { id, problem: :bad_condition(text, e.reason) }
-  }
 }
