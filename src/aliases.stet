@@ -1,9 +1,16 @@
-// The second names that `--column NAME=HEADING` gives to the log's columns.
+// The aliases that `--column NAME=HEADING` gives to the log's columns. A column goes by its alias
+// as well as its heading.
 import unicode
+
+// The name of the column that has each program's id.
+pub const id_name = "program"
 
 // A log needs a column for each of these.
 pub const required_names: List<Text> = [
-  "program", "integrated_loudness", "true_peak", "loudness_range",
+  id_name,
+  "integrated_loudness",
+  "true_peak",
+  "loudness_range",
 ]
 
 pub type Aliases { pub readonly names_by_heading: Map<Text, Text> }
@@ -59,26 +66,26 @@ pub fn read(options: [(Text, Text)]) -> Aliases {
 }
 
 // Returns this name, and whatever an option pairs it with, on either side of the `=`.
-pub fn Aliases.synonyms(self, known: Str) -> List<Text> {
-  claim every other: Text { result.has(other) == @are_synonyms(known, other) }
+pub fn Aliases.names_for(self, known: Str) -> List<Text> {
+  claim every other: Text { result.has(other) == @are_interchangeable(known, other) }
 
-  var synonyms: List<Text> = [known]
+  var names: List<Text> = [known]
   for heading, name in @names_by_heading {
     invariant every other: Text {
-      synonyms.has(other)
+      names.has(other)
         == (other == known
           or (@names_by_heading.get(known) == other and not _rest.has(known))
           or (@names_by_heading.get(other) == known and not _rest.has(other)))
     }
 
-    if heading == known { synonyms.push(name) }
-    if name == known { synonyms.push(heading) }
+    if heading == known { names.push(name) }
+    if name == known { names.push(heading) }
   }
 
-  synonyms
+  names
 }
 
-pub spec fn Aliases.are_synonyms(self, one: Text, other: Text) -> Bool {
+pub spec fn Aliases.are_interchangeable(self, one: Text, other: Text) -> Bool {
   one == other or @names_by_heading.get(one) == other or @names_by_heading.get(other) == one
 }
 

@@ -117,7 +117,7 @@ fn check_field(name: Name) {
     fail InvalidCondition { reason: "a field can't begin with ^" }
   }
 
-  // The log skips a column with no name, and a note would have no field to name.
+  // The log skips a column with no heading, and a note would have no field to name.
   if unicode.trim(name.text).is_empty() {
     fail InvalidCondition { reason: "a field's name can't be blank" }
   }
@@ -526,7 +526,7 @@ spec fn Clause.respells(self, other: Clause, aliases: Aliases) -> Bool {
 }
 
 spec fn Test.respells(self, other: Test, aliases: Aliases) -> Bool {
-  aliases.are_synonyms(@field, other.field) and match (@filter, other.filter) {
+  aliases.are_interchangeable(@field, other.field) and match (@filter, other.filter) {
     (:compare(:field(_), comparison, value), :compare(:field(_), other_comparison, other_value))
       | (
         :compare(value, comparison, :field(_)),

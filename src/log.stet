@@ -1,13 +1,14 @@
 // Reads the measurement log, which is CSV with a header and one row for each program.
+//
+// A column's *heading* is its cell in the header, and its *alias* is what `--column` calls it. Both
+// are its *names*, by which a check or a condition finds it.
 import csv
 import unicode
-import ./aliases { Aliases, no_aliases, required_names }
+import ./aliases { Aliases, id_name, no_aliases, required_names }
 import ./checks { Check, Level, Measurement, Measurements, is_in_range }
 
-const id_column = "program"
-
-// A program's cells by column name, including its id and measurements. Blank cells are left out. If
-// a column has two names, its cell is under both.
+// A program's cells by name, including its id and measurements. Blank cells are left out. If a
+// column has an alias, its cell is under both names.
 pub type Fields = Map<Text, Text>
 
 pub data Program { id: Text, measurements: Measurements, fields: Fields }
@@ -32,7 +33,7 @@ pub InvalidLog is Shown {
         "--column {name}={heading}: another column is already headed {name}"
       :hidden_row =>
         "a cell has a line break and enough commas for a whole row. Look for a stray quote"
-      :blank_id => "the {id_column} cell is blank"
+      :blank_id => "the {id_name} cell is blank"
       :repeated_id(id, first_line) => "program {id} is already on line {first_line}"
     }
 
@@ -52,17 +53,17 @@ pub fn read(text: Str, aliases: Aliases = no_aliases) -> List<Program> {
   }
 
   // `csv.named_reader` would refuse a blank row that's too short, or take it for the header.
-  var reader = csv.reader(text, ','), names = List<Text>()
+  var reader = csv.reader(text, ','), headings = List<Text>()
   var programs = List<Program>(), lines_by_id = Map<Text, Size>()
   spec var rows = List<List<Text>>()
   spec table = cells_of(text)
   while reader.next() {
     invariant rows.size <= table.size
       and table[rows.size..] == csv.table_of(reader.remaining(), ',')
-    invariant if names.is_empty() {
+    invariant if headings.is_empty() {
       programs.is_empty() and filled(rows).size == 0
     } else {
-      are_header_and_rows(names, aliases, programs, filled(rows))
+      are_header_and_rows(headings, aliases, programs, filled(rows))
     }
 
     invariant every id: Text {
@@ -75,18 +76,18 @@ pub fn read(text: Str, aliases: Aliases = no_aliases) -> List<Program> {
     if reader.row.all(cell => unicode.trim(cell).is_empty()) { continue }
 
     line = reader.line
-    columns = if names.is_empty() { reader.row.size } else { names.size }
-    if reader.row.any(cell => could_hide_row(cell, columns)) {
+    column_count = if headings.is_empty() { reader.row.size } else { headings.size }
+    if reader.row.any(cell => could_hide_row(cell, column_count)) {
       fail InvalidLog { line, problem: :hidden_row }
     }
 
-    if names.is_empty() {
-      names = read_header(reader.row, aliases, line)
+    if headings.is_empty() {
+      headings = read_header(reader.row, aliases, line)
       continue
     }
 
-    if reader.row.size != names.size { fail csv.ParseError { line, kind: :wrong_cell_count } }
-    program = read_program(fields_of(names, aliases, reader.row), line)
+    if reader.row.size != headings.size { fail csv.ParseError { line, kind: :wrong_cell_count } }
+    program = read_program(fields_of(headings, aliases, reader.row), line)
     if lines_by_id.get(program.id) is some(first_line) {
       fail InvalidLog { line, problem: :repeated_id(program.id, first_line) }
     }
@@ -96,14 +97,14 @@ pub fn read(text: Str, aliases: Aliases = no_aliases) -> List<Program> {
   }
 
   // A log with no header is refused as one whose header has no columns.
-  if names.is_empty() {
+  if headings.is_empty() {
     check_aliases(aliases, Set(), 1)
-    fail InvalidLog { line: 1, problem: :missing_column(id_column) }
+    fail InvalidLog { line: 1, problem: :missing_column(id_name) }
   }
 
-  prove is_sheet_of(text, Sheet { rows, names }, aliases, programs)
+  prove is_sheet_of(text, Sheet { rows, headings }, aliases, programs)
   prove every at, program in programs { reads_alike_by_either_name(program.fields, aliases) } by {
-    a_name_reads_its_own_column(program.fields, names, aliases, filled(rows)[at + 1])
+    a_name_reads_its_own_column(program.fields, headings, aliases, filled(rows)[at + 1])
   }
 
   programs
@@ -111,34 +112,34 @@ pub fn read(text: Str, aliases: Aliases = no_aliases) -> List<Program> {
 
 // Two stray quotes, such as ditto marks, make one cell of all that's between them. The cell has to
 // be given untrimmed, since its line break may be at either end.
-fn could_hide_row(cell: Str, columns: Size) -> Bool {
-  (cell.has('\n') or cell.has('\r')) and cell.count(",") >= columns - 1
+fn could_hide_row(cell: Str, column_count: Size) -> Bool {
+  (cell.has('\n') or cell.has('\r')) and cell.count(",") >= column_count - 1
 }
 
 // Returns each column's heading, which is empty if it has none.
 fn read_header(row: [Text], aliases: Aliases, line: Size) -> List<Text> {
   claim if succeeds {
-    are_names(result, row)
+    are_headings(result, row)
       and gives_each_name_one_column(result, aliases)
       and has_required_columns(result, aliases)
   }
 
-  names = row.map(cell => Text(unicode.trim(cell)))
+  headings = row.map(cell => Text(unicode.trim(cell)))
   var seen = Set<Text>()
-  for at, name in names {
-    invariant every other: Text { seen.has(other) == names[..at].has(other) }
-    invariant has_no_repeats(names[..at])
+  for at, heading in headings {
+    invariant every other: Text { seen.has(other) == headings[..at].has(other) }
+    invariant has_no_repeats(headings[..at])
 
-    if seen.has(name) and not name.is_empty() {
+    if seen.has(heading) and not heading.is_empty() {
       fail csv.ParseError { line, kind: :duplicate_column }
     }
 
-    seen.add(name)
+    seen.add(heading)
   }
 
   check_aliases(aliases, seen, line)
-  for name in required_names { require_column(names, aliases, name, line) }
-  names
+  for name in required_names { require_column(headings, aliases, name, line) }
+  headings
 }
 
 fn check_aliases(aliases: Aliases, headings: Set<Text>, line: Size) {
@@ -157,22 +158,22 @@ fn check_aliases(aliases: Aliases, headings: Set<Text>, line: Size) {
   }
 }
 
-fn require_column(names: [Text], aliases: Aliases, name: Str, line: Size) {
-  if not names.any(column => column == name or aliases.names_by_heading.get(column) == name) {
+fn require_column(headings: [Text], aliases: Aliases, name: Str, line: Size) {
+  if not headings.any(heading => heading == name or aliases.names_by_heading.get(heading) == name) {
     fail InvalidLog { line, problem: :missing_column(name) }
   }
 }
 
-fn fields_of(columns: [Text], aliases: Aliases, row: [Text]) -> Fields {
-  require row.size == columns.size
-  claim are_cells(result, columns, aliases, row)
+fn fields_of(headings: [Text], aliases: Aliases, row: [Text]) -> Fields {
+  require row.size == headings.size
+  claim are_cells(result, headings, aliases, row)
 
   var fields = Fields()
-  for at, column in columns {
+  for at, heading in headings {
     cell = unicode.trim(row[at])
-    if column.is_empty() or cell.is_empty() { continue }
-    fields[column] = cell
-    if aliases.names_by_heading.get(column) is some(name) { fields[name] = cell }
+    if heading.is_empty() or cell.is_empty() { continue }
+    fields[heading] = cell
+    if aliases.names_by_heading.get(heading) is some(name) { fields[name] = cell }
   }
 
   fields
@@ -186,7 +187,7 @@ fn read_program(take fields: Fields, line: Size) -> Program {
   // A refusal costs every program its verdict, so no cell but the id can cause one.
   claim succeeds == (old fields).has("program")
 
-  id = fields.get(id_column) else fail InvalidLog { line, problem: :blank_id }
+  id = fields.get(id_name) else fail InvalidLog { line, problem: :blank_id }
   measurements = Measurements {
     integrated_loudness: read_measurement(fields, :integrated_loudness),
     true_peak: read_measurement(fields, :true_peak),
@@ -204,8 +205,8 @@ fn read_measurement(fields: Fields, check: Check) -> Measurement {
 
 // ## What it means to have read a log
 
-// All of a log's rows, and the names of its columns.
-spec data Sheet { rows: List<List<Text>>, names: List<Text> }
+// All of a log's rows, and its columns' headings.
+spec data Sheet { rows: List<List<Text>>, headings: List<Text> }
 
 // Whether the first row that isn't blank is the header, and there's one program for each of the
 // others that isn't, in order, and no more.
@@ -215,7 +216,7 @@ pub spec fn lists(text: Str, aliases: Aliases, programs: [Program]) -> Bool {
 
 spec fn is_sheet_of(text: Str, sheet: Sheet, aliases: Aliases, programs: [Program]) -> Bool {
   csv.has_same_cells(sheet.rows, cells_of(text))
-    and are_header_and_rows(sheet.names, aliases, programs, filled(sheet.rows))
+    and are_header_and_rows(sheet.headings, aliases, programs, filled(sheet.rows))
 }
 
 spec fn cells_of(text: Str) -> List<List<List<u8>>> {
@@ -225,16 +226,16 @@ spec fn cells_of(text: Str) -> List<List<List<u8>>> {
 spec fn filled(rows: [List<Text>]) -> List<List<Text>> { rows.filter(row => not is_blank(row)) }
 
 spec fn are_header_and_rows(
-  names: [Text],
+  headings: [Text],
   aliases: Aliases,
   programs: [Program],
   rows: [List<Text>],
 ) -> Bool {
   rows.size > 0
-    and are_names(names, rows[0])
-    and gives_each_name_one_column(names, aliases)
-    and has_required_columns(names, aliases)
-    and are_rows(programs, names, aliases, rows[1..])
+    and are_headings(headings, rows[0])
+    and gives_each_name_one_column(headings, aliases)
+    and has_required_columns(headings, aliases)
+    and are_rows(programs, headings, aliases, rows[1..])
 }
 
 // Whether each alias has its column, and no name fits two.
@@ -258,37 +259,42 @@ spec fn has_required_columns(headings: [Text], aliases: Aliases) -> Bool {
   }
 }
 
-// Whether the names are the header's cells without their spaces, and no two columns share one.
-spec fn are_names(names: [Text], header: [Text]) -> Bool {
-  names.size == header.size
-    and has_no_repeats(names)
-    and every at, name in names { name == trimmed(header[at]) }
+// Whether the headings are the header's cells without their spaces, and no two columns share one.
+spec fn are_headings(headings: [Text], header: [Text]) -> Bool {
+  headings.size == header.size
+    and has_no_repeats(headings)
+    and every at, heading in headings { heading == trimmed(header[at]) }
 }
 
-spec fn has_no_repeats(names: [Text]) -> Bool {
-  every at, name in names { name == "" or not names[..at].has(name) }
+spec fn has_no_repeats(headings: [Text]) -> Bool {
+  every at, heading in headings { heading == "" or not headings[..at].has(heading) }
 }
 
 spec fn is_blank(row: [Text]) -> Bool {
   every cell in row { trimmed(cell) == "" }
 }
 
-spec fn are_rows(programs: [Program], names: [Text], aliases: Aliases, rows: [List<Text>]) -> Bool {
+spec fn are_rows(
+  programs: [Program],
+  headings: [Text],
+  aliases: Aliases,
+  rows: [List<Text>],
+) -> Bool {
   programs.size == rows.size and every at, program in programs {
-    are_cells(program.fields, names, aliases, rows[at]) and agrees_with_fields(program)
+    are_cells(program.fields, headings, aliases, rows[at]) and agrees_with_fields(program)
   }
 }
 
 // Whether the fields are just the row's cells that aren't blank, each under its column's names.
-spec fn are_cells(fields: Fields, names: [Text], aliases: Aliases, row: [Text]) -> Bool {
-  names.size == row.size
-    and (every field, cell in fields {
+spec fn are_cells(fields: Fields, headings: [Text], aliases: Aliases, row: [Text]) -> Bool {
+  headings.size == row.size
+    and (every name, cell in fields {
       cell != ""
-        and any at, name in names { aliases.fits(field, name) and trimmed(row[at]) == cell }
+        and any at, heading in headings { aliases.fits(name, heading) and trimmed(row[at]) == cell }
     })
-    and every at, name in names {
-      every field: Text {
-        if aliases.fits(field, name) { trimmed(row[at]) == "" or fields.has(field) }
+    and every at, heading in headings {
+      every name: Text {
+        if aliases.fits(name, heading) { trimmed(row[at]) == "" or fields.has(name) }
       }
     }
 }

@@ -29,7 +29,7 @@ test "a blank row is skipped, whatever its length, and even above the header" {
   expect read(text).map(program => program.id) == ["A"]
 }
 
-test "columns whose names are only spaces are skipped" {
+test "columns whose headings are only spaces are skipped" {
   expect read(" , ,{header}x,y,A,-23,-2,7,\n")[0].fields.keys()
     == ["program", "integrated_loudness", "true_peak", "loudness_range"]
 }
@@ -82,7 +82,7 @@ test "a cell is refused just if it has a line break and the commas of a whole ro
   text = ",".repeat(commas)
   cell = each("\"{line_break}x{text}\"", "\"{text}{line_break}x\"", "\"x{text}{line_break}\"")
 
-  // There are six columns, and the cell is an id, in a column with no name, or a heading.
+  // There are six columns, and the cell is an id, in a column with no heading, or a heading.
   columns = header.replace("\n", ",")
   above = "{columns}\nA,-23,-2,7,\"two\nlines\",\n"
   (sheet, line) = each(
@@ -106,13 +106,13 @@ test "a stray quote is blamed before the missing column or the short row that it
   }
 }
 
-// ## Second names
+// ## Aliases
 
 fn read_with(text: Str, options: [(Text, Text)]) -> List<Program> {
   read(text, aliases.read(options))
 }
 
-test "a required column may be there under its second name alone" {
+test "a required column may be there under its alias alone" {
   name: Text = each("program", "integrated_loudness", "true_peak", "loudness_range")
   row = "A,-23,-2,7,news\n"
   plain = read("{header}{row}")[0]
@@ -127,7 +127,7 @@ test "a cell is under both of its column's names, or under neither if it's blank
   }
 }
 
-test "a name that's its own heading changes nothing" {
+test "an alias that's its own heading changes nothing" {
   text = "{header}A,-23,-2,7,news\n"
   expect read_with(text, [("program", "program"), ("genre", "genre")]) == read(text)
 }
@@ -212,16 +212,18 @@ table Blank | text: Str {
 }
 
 // Something that carries no information. Its position wraps around.
-type Filler = row(position: u8, cells: List<Blank>) | column(position: u8, name: Blank)
+type Filler = row(position: u8, cells: List<Blank>) | column(position: u8, heading: Blank)
 
-test "blank rows and nameless columns change nothing, wherever they are" (fillers: List<Filler>) {
+test "blank rows and columns with no heading change nothing, wherever they are" (
+  fillers: List<Filler>,
+) {
   plain = "{header}A,-23,-2,7,news\nB,-20.5,0.1,19,\n"
   var rows = plain.lines().map(line => line.split(',').map(cell => Text(cell)))
   for filler in fillers {
-    :column(position, name) = filler else continue
+    :column(position, heading) = filler else continue
     at = Int(position) % (rows[0].size + 1)
     for number, edit row in rows {
-      row.insert(at, if number == 0 { name.text } else { "x" })
+      row.insert(at, if number == 0 { heading.text } else { "x" })
     }
   }
 

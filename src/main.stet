@@ -22,7 +22,7 @@ data Options {
   waivers: cli.File,            // the waivers, as JSON
   targets: cli.File,            // the house targets, as JSON
   profiles: cli.File?,          // other targets for some programs, as JSON
-  columns: List<(Text, Text)>,  // give the log's column headed HEADING a second name
+  aliases: List<(Text, Text)>,  // give the log's column headed HEADING a second name
 }
 
 Options is cli.Cli {
@@ -30,7 +30,7 @@ Options is cli.Cli {
   waivers as "WAIVERS",
   targets as "--targets FILE",
   profiles as "--profiles FILE",
-  columns as "--column NAME=HEADING"
+  aliases as "--column NAME=HEADING"
 }
 
 data Inputs { programs: List<Program>, waivers: List<Waiver>, targets: Standards }
@@ -83,7 +83,7 @@ fn read_inputs(options: Options) -> Inputs {
   claim if succeeds and options.profiles is none { result.targets.profiles.is_empty() }
   claim if succeeds and options.profiles is some(file) {
     any profiles.read(text, used) returned saved {
-      used.are_from(options.columns)
+      used.are_from(options.aliases)
         and identical(result.targets.profiles, saved)
         and any io.read_text(path, _) returned contents {
           path.display() == file.path().display() and contents == text
@@ -94,23 +94,23 @@ fn read_inputs(options: Options) -> Inputs {
   claim if succeeds {
     any io.read_text(path, _) returned text {
       path.display() == options.log.path().display() and any aliases.read(_) returned used {
-        used.are_from(options.columns) and log.lists(text, used, result.programs)
+        used.are_from(options.aliases) and log.lists(text, used, result.programs)
       }
     }
   }
 
-  second_names = aliases.read(options.columns) catch e { fail BadInput { message: "{e}" } }
+  log_aliases = aliases.read(options.aliases) catch e { fail BadInput { message: "{e}" } }
   Inputs {
     targets: Standards {
       house: load(options.targets, checks.read_targets),
       profiles: if options.profiles is some(file) {
-        load(file, text => profiles.read(text, second_names))
+        load(file, text => profiles.read(text, log_aliases))
       } else {
         []
       },
     },
     waivers: load(options.waivers, waivers.read),
-    programs: load(options.log, text => log.read(text, second_names)),
+    programs: load(options.log, text => log.read(text, log_aliases)),
   }
 }
 

@@ -44,7 +44,9 @@ pub fn read(text: Str, aliases: Aliases = no_aliases) -> List<Profile> {
   var profiles = List<Profile>(), ids = Set<Text>()
   for entry in written {
     // This isn't needed, but without it the proof takes a long search.
-    invariant every id: Text { profiles.count(profile => profile.id == id) == Int(ids.has(id)) }
+    invariant every id: Text {
+      profiles.count(profile => profile.id == id) == Int(ids.has(id))
+    }
 
     label = entries.read_label(:profile, entry.id)
     profiles.push(read_entry(label, entry, aliases))
@@ -78,7 +80,7 @@ fn read_target_condition(label: Label, text: Str, aliases: Aliases) -> Condition
 
   condition = entries.read_condition(label, text)
   for check in Check.all {
-    if aliases.synonyms(check.name).any(name => condition.reads(name)) {
+    if aliases.names_for(check.name).any(name => condition.reads(name)) {
       fail InvalidEntry { label, problem: :reads_measurement(text, check) }
     }
   }
