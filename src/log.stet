@@ -52,42 +52,25 @@ pub fn read(text: Str, aliases: Aliases = no_aliases) -> List<Program> {
     every id: Text { result.count(program => program.id == id) <= 1 }
   }
 
-  // `csv.named_reader` would refuse a blank row that's too short, or take it for the header.
-  var reader = csv.reader(text, ','), headings = List<Text>()
-  var programs = List<Program>(), lines_by_id = Map<Text, Size>()
-  spec var rows = List<List<Text>>()
-  spec table = cells_of(text)
-  while reader.next() {
-    invariant rows.size <= table.size
-      and table[rows.size..] == csv.table_of(reader.remaining(), ',')
-    invariant if headings.is_empty() {
-      programs.is_empty() and filled(rows).size == 0
-    } else {
-      are_header_and_rows(headings, aliases, programs, filled(rows))
-    }
+  var rows = Rows.new(text)
 
+  // A log with no header is refused as one whose header has no columns.
+  headings = if rows.next() {
+    read_header(rows.reader.row, aliases, rows.reader.line)
+  } else {
+    read_header([], aliases, 1)
+  }
+
+  var programs = List<Program>(), lines_by_id = Map<Text, Size>()
+  while rows.next() {
+    invariant rows.table == cells_of(text) and rows.is_in_step()
+    invariant are_header_and_rows(headings, aliases, programs, filled(rows.seen))
     invariant every id: Text {
       programs.count(program => program.id == id) == Int(lines_by_id.has(id))
     }
 
-    spec rows += [reader.row]
-
-    // A spreadsheet saves an empty row as a line of commas.
-    if reader.row.all(cell => unicode.trim(cell).is_empty()) { continue }
-
-    line = reader.line
-    column_count = if headings.is_empty() { reader.row.size } else { headings.size }
-    if reader.row.any(cell => could_hide_row(cell, column_count)) {
-      fail InvalidLog { line, problem: :hidden_row }
-    }
-
-    if headings.is_empty() {
-      headings = read_header(reader.row, aliases, line)
-      continue
-    }
-
-    if reader.row.size != headings.size { fail csv.ParseError { line, kind: :wrong_cell_count } }
-    program = read_program(fields_of(headings, aliases, reader.row), line)
+    line = rows.reader.line
+    program = read_program(read_fields(rows.reader.row, headings, aliases, line), line)
     if lines_by_id.get(program.id) is some(first_line) {
       fail InvalidLog { line, problem: :repeated_id(program.id, first_line) }
     }
@@ -96,24 +79,56 @@ pub fn read(text: Str, aliases: Aliases = no_aliases) -> List<Program> {
     programs.push(program)
   }
 
-  // A log with no header is refused as one whose header has no columns.
-  if headings.is_empty() {
-    check_aliases(aliases, Set(), 1)
-    fail InvalidLog { line: 1, problem: :missing_column(id_name) }
-  }
-
-  prove is_sheet_of(text, Sheet { rows, headings }, aliases, programs)
+  prove is_sheet_of(text, Sheet { rows: rows.seen, headings }, aliases, programs)
   prove every at, program in programs { reads_alike_by_either_name(program.fields, aliases) } by {
-    a_name_reads_its_own_column(program.fields, headings, aliases, filled(rows)[at + 1])
+    a_name_reads_its_own_column(program.fields, headings, aliases, filled(rows.seen)[at + 1])
   }
 
   programs
 }
 
-// Two stray quotes, such as ditto marks, make one cell of all that's between them. The cell has to
-// be given untrimmed, since its line break may be at either end.
-fn could_hide_row(cell: Str, column_count: Size) -> Bool {
-  (cell.has('\n') or cell.has('\r')) and cell.count(",") >= column_count - 1
+// Steps through a log's rows that aren't blank. `csv.named_reader` would refuse a blank row that's
+// too short, or take it for the header.
+type Rows {
+  reader: csv.Reader,
+  table: ProofOnly<List<List<List<u8>>>>,  // The cells of the whole log.
+  seen: ProofOnly<List<List<Text>>>,       // The rows so far, including blank ones.
+}
+
+fn Rows.new(text: Str) -> Rows {
+  Rows { reader: csv.reader(text, ','), table: proof_only(cells_of(text)), seen: proof_only([]) }
+}
+
+// Returns false if only blank rows were left.
+fn Rows.next(edit self) -> Bool {
+  proved require @is_in_step()
+  claim if succeeds { @table == old @table and @is_in_step() }
+  claim if succeeds {
+    if result {
+      filled(@seen) == filled(old @seen) + [@reader.row]
+    } else {
+      filled(@seen) == filled(old @seen) and @seen.size == @table.size
+    }
+  }
+
+  while @reader.next() {
+    invariant @is_in_step() and filled(@seen) == filled(old @seen)
+
+    @seen = proof_only(@seen + [@reader.row])
+
+    // A spreadsheet saves an empty row as a line of commas.
+    if @reader.row.any(cell => not unicode.trim(cell).is_empty()) { return true }
+  }
+
+  false
+}
+
+// Two stray quotes, such as ditto marks, make one cell of all that's between them. The cells have
+// to be given untrimmed, since a line break may be at either end.
+fn check_no_row_is_hidden(row: [Text], column_count: Size, line: Size) {
+  if row.any(cell => (cell.has('\n') or cell.has('\r')) and cell.count(",") >= column_count - 1) {
+    fail InvalidLog { line, problem: :hidden_row }
+  }
 }
 
 // Returns each column's heading, which is empty if it has none.
@@ -124,6 +139,7 @@ fn read_header(row: [Text], aliases: Aliases, line: Size) -> List<Text> {
       and has_required_columns(result, aliases)
   }
 
+  check_no_row_is_hidden(row, row.size, line)
   headings = row.map(cell => Text(unicode.trim(cell)))
   var seen = Set<Text>()
   for at, heading in headings {
@@ -164,9 +180,11 @@ fn require_column(headings: [Text], aliases: Aliases, name: Str, line: Size) {
   }
 }
 
-fn fields_of(headings: [Text], aliases: Aliases, row: [Text]) -> Fields {
-  require row.size == headings.size
-  claim are_cells(result, headings, aliases, row)
+fn read_fields(row: [Text], headings: [Text], aliases: Aliases, line: Size) -> Fields {
+  claim if succeeds { are_cells(result, headings, aliases, row) }
+
+  check_no_row_is_hidden(row, headings.size, line)
+  if row.size != headings.size { fail csv.ParseError { line, kind: :wrong_cell_count } }
 
   var fields = Fields()
   for at, heading in headings {
@@ -221,6 +239,15 @@ spec fn is_sheet_of(text: Str, sheet: Sheet, aliases: Aliases, programs: [Progra
 
 spec fn cells_of(text: Str) -> List<List<List<u8>>> {
   csv.table_of(csv.without_bom(text, true), ',')
+}
+
+// Whether the table begins with the rows that were seen, and the reader has the rest.
+spec fn Rows.is_in_step(self) -> Bool {
+  @reader.separator_byte() == ','
+    and not @reader.is_exact()
+    and @seen.size <= @table.size
+    and csv.has_same_cells(@seen, @table[..@seen.size])
+    and @table[@seen.size..] == csv.table_of(@reader.remaining(), ',')
 }
 
 spec fn filled(rows: [List<Text>]) -> List<List<Text>> { rows.filter(row => not is_blank(row)) }
