@@ -1,4 +1,4 @@
-// The three checks, and the house targets that they hold a measurement to.
+// The three checks, and the targets that they hold a measurement to.
 import json { Json }
 
 // A measurement, a target or a tolerance, in exact tenths of its check's unit.
@@ -20,6 +20,7 @@ pub data Target {
   is_ceiling: Bool = false,  // If true, the tolerance has no lower bound.
 }
 
+// The house's targets, as the targets file has them.
 pub data Targets { integrated_loudness: Target, true_peak: Target, loudness_range: Target }
 pub Targets is Json
 
@@ -54,9 +55,9 @@ pub spec fn is_in_range(level: Level, check: Check) -> Bool {
   -1500 <= level.units <= 1500 and if check is :loudness_range { level.units >= 0 }
 }
 
-pub spec fn is_within(measured: Level, house: Target) -> Bool {
-  measured.units <= house.target.units + house.tolerance.units
-    and (house.is_ceiling or measured.units >= house.target.units - house.tolerance.units)
+pub spec fn is_within(measured: Level, wanted: Target) -> Bool {
+  measured.units <= wanted.target.units + wanted.tolerance.units
+    and (wanted.is_ceiling or measured.units >= wanted.target.units - wanted.tolerance.units)
 }
 
 pub fn Target.allows(self, measured: Level) -> Bool {

@@ -33,7 +33,7 @@ Options is cli.Cli {
   aliases as "--column NAME=HEADING"
 }
 
-data Inputs { programs: List<Program>, waivers: List<Waiver>, targets: Standards }
+data Inputs { programs: List<Program>, waivers: List<Waiver>, standards: Standards }
 data BadInput { message: Text }
 
 fn load<T: Owned>(
@@ -73,18 +73,18 @@ fn read_inputs(options: Options) -> Inputs {
 
   claim if succeeds {
     any checks.read_targets(text) returned house {
-      result.targets.house == house and any io.read_text(path, _) returned contents {
+      result.standards.house == house and any io.read_text(path, _) returned contents {
         path.display() == options.targets.path().display() and contents == text
       }
     }
   }
 
-  claim if succeeds { profiles.has_unique_ids(result.targets.profiles) }
-  claim if succeeds and options.profiles is none { result.targets.profiles.is_empty() }
+  claim if succeeds { profiles.has_unique_ids(result.standards.profiles) }
+  claim if succeeds and options.profiles is none { result.standards.profiles.is_empty() }
   claim if succeeds and options.profiles is some(file) {
     any profiles.read(text, used) returned saved {
       used.are_from(options.aliases)
-        and identical(result.targets.profiles, saved)
+        and identical(result.standards.profiles, saved)
         and any io.read_text(path, _) returned contents {
           path.display() == file.path().display() and contents == text
         }
@@ -101,7 +101,7 @@ fn read_inputs(options: Options) -> Inputs {
 
   log_aliases = aliases.read(options.aliases) catch e { fail BadInput { message: "{e}" } }
   Inputs {
-    targets: Standards {
+    standards: Standards {
       house: load(options.targets, checks.read_targets),
       profiles: if options.profiles is some(file) {
         load(file, text => profiles.read(text, log_aliases))
@@ -116,12 +116,12 @@ fn read_inputs(options: Options) -> Inputs {
 
 fn verdict_on(program: Program, inputs: Inputs) -> Verdict {
   // It's the whole verdict that's printed, with none of its failures, citations or notes changed.
-  claim result == verdicts.judge(program, inputs.targets, inputs.waivers)
+  claim result == verdicts.judge(program, inputs.standards, inputs.waivers)
   claim result.program == program.id
   claim (result.status() is not :fix)
-    == verdicts.is_cleared(program, inputs.targets, inputs.waivers)
+    == verdicts.is_cleared(program, inputs.standards, inputs.waivers)
 
-  verdicts.judge(program, inputs.targets, inputs.waivers)
+  verdicts.judge(program, inputs.standards, inputs.waivers)
 }
 
 fn print_verdicts(inputs: Inputs) -> List<Status> {
@@ -153,7 +153,9 @@ fn print_verdicts(inputs: Inputs) -> List<Status> {
 }
 
 spec fn has_nothing_to_fix(inputs: Inputs) -> Bool {
-  every program in inputs.programs { verdicts.is_cleared(program, inputs.targets, inputs.waivers) }
+  every program in inputs.programs {
+    verdicts.is_cleared(program, inputs.standards, inputs.waivers)
+  }
 }
 
 fn report_error(exit_code: u8, message: Str) -> u8 {

@@ -18,7 +18,7 @@ pub fn describe(verdict: Verdict) -> Text {
   for failure in verdict.failures {
     text += line("  {describe_failure(failure)}")
     if failure.outcome is :to_fix(notes) {
-      owner = if failure.target is :unknown { "profile" } else { "waiver" }
+      owner = if failure.choice is :unknown { "profile" } else { "waiver" }
       for note in notes { text += line("    note: {owner} {describe_note(note)}") }
     }
   }
@@ -37,7 +37,7 @@ fn describe_failure(failure: Failure) -> Text {
   }
 
   measured = match failure.measured {
-    :level(level) => "{level} {failure.check.unit} ({describe_choice(failure.target)})"
+    :level(level) => "{level} {failure.check.unit} ({describe_choice(failure.choice)})"
     :missing => "is missing"
     :unreadable(cell) => "is \"{cell}\", which isn't a number in tenths"
     :out_of_range(cell) => "is \"{cell}\", which is out of range"

@@ -1,7 +1,7 @@
 const peak_target = Target { target: -1.0, tolerance: 0.2, is_ceiling: true }
 
 fn peak_failure(take outcome: verdicts.Outcome) -> Failure {
-  Failure { check: :true_peak, measured: :level(-0.5), target: :house(peak_target), outcome }
+  Failure { check: :true_peak, measured: :level(-0.5), choice: :house(peak_target), outcome }
 }
 
 test "a program that passes takes one line" {
@@ -32,7 +32,7 @@ test "no text from a file can add a line or move the cursor" {
     peak_failure(:waived([forged])),
     peak_failure(:to_fix([note])),
     unmeasured,
-    Failure { ..peak_failure(:no_waiver_allowed), target: :profile(forged, peak_target, false) },
+    Failure { ..peak_failure(:no_waiver_allowed), choice: :profile(forged, peak_target, false) },
   ]
   text = describe(Verdict { program: forged, profiles: [forged], failures })
   expect text.lines().size == 6 and not text.contains("\r") and not text.contains("\u{1b}")

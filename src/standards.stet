@@ -4,8 +4,10 @@ import ./conditions
 import ./log { Fields }
 import ./profiles { Profile }
 
+// Everything that can give a check its target.
 pub data Standards { house: Targets, profiles: List<Profile> }
 
+// Whose target a check is held to.
 pub type Choice = house(Target) | profile(id: Text, target: Target, is_waivable: Bool) | unknown
 
 // A profile that gives the check no target is as good as ruled out.

@@ -3,7 +3,7 @@ import ./checks { Check, Level, Measurement, is_in_range }
 import ./conditions { Condition, Gap }
 import ./log { Fields, Program }
 import ./profiles { Profile }
-import ./standards { Choice, Standards }
+import ./standards { Choice, Standards, a_known_target_decides, gaps_choose_nothing }
 import ./waivers { Waiver, has_unique_ids }
 
 // A condition that couldn't be decided. `id` is that of an open profile if the failure's target is
@@ -12,67 +12,67 @@ pub data Note { id: Text, condition: Text, gaps: List<Gap> }
 
 pub type Outcome = waived(by: List<Text>) | to_fix(notes: List<Note>) | no_waiver_allowed
 
-pub data Failure { check: Check, measured: Measurement, target: Choice, outcome: Outcome }
+pub data Failure { check: Check, measured: Measurement, choice: Choice, outcome: Outcome }
 
 // `profiles` has the id of each one that gave a check its target.
 pub data Verdict { program: Text, profiles: List<Text> = [], failures: List<Failure> }
 
 pub type Status = pass | waived | fix
 
-pub fn judge(program: Program, targets: Standards, waivers: [Waiver]) -> Verdict {
+pub fn judge(program: Program, standards: Standards, waivers: [Waiver]) -> Verdict {
   claim result.program == program.id
 
   // Every failing check is listed exactly once, and no passing check is.
   claim every check: Check {
     result.failures.count(failure => failure.check == check)
-      == if passes(check, program, targets) { 0 } else { 1 }
+      == if passes(check, program, standards) { 0 } else { 1 }
   }
 
   claim every failure in result.failures {
     failure.measured == program.measurements.of(failure.check)
-      and failure.target == targets.choice(failure.check, program.fields)
-      and is_due(failure.outcome, failure.check, program, targets, waivers)
+      and failure.choice == standards.choice(failure.check, program.fields)
+      and is_due(failure.outcome, failure.check, program, standards, waivers)
   }
 
   claim result.profiles
-    == targets.profiles
-      .filter(profile => is_under(profile.id, program, targets))
+    == standards.profiles
+      .filter(profile => is_under(profile.id, program, standards))
       .map(profile => profile.id)
 
   // Only a program with nothing left to fix escapes the mark FIX, and each of those does.
-  claim (result.status() is not :fix) == is_cleared(program, targets, waivers)
+  claim (result.status() is not :fix) == is_cleared(program, standards, waivers)
 
-  var failures = List<Failure>(), chosen = List<Text>()
+  var failures = List<Failure>(), profile_ids = List<Text>()
   for check in Check.all {
     measured = program.measurements.of(check)
-    target = targets.choose(check, program.fields)
-    if target is :profile(id, _, _) { chosen.push(id) }
-    outcome = weigh(check, target, program, targets, waivers) else continue
-    failures.push(Failure { check, measured, target, outcome })
+    choice = standards.choose(check, program.fields)
+    if choice is :profile(id, _, _) { profile_ids.push(id) }
+    outcome = judge_check(check, choice, program, standards, waivers) else continue
+    failures.push(Failure { check, measured, choice, outcome })
   }
 
-  Verdict { program: program.id, profiles: targets.in_file_order(chosen), failures }
+  Verdict { program: program.id, profiles: standards.in_file_order(profile_ids), failures }
 }
 
 // Returns none if the check passes.
-fn weigh(
+fn judge_check(
   check: Check,
-  chosen: Choice,
+  choice: Choice,
   program: Program,
-  targets: Standards,
+  standards: Standards,
   waivers: [Waiver],
 ) -> Outcome? {
-  proved require chosen == targets.choice(check, program.fields)
-  claim (result is none) == passes(check, program, targets)
-  claim if result is some(outcome) { is_due(outcome, check, program, targets, waivers) }
+  proved require choice == standards.choice(check, program.fields)
+  claim (result is none) == passes(check, program, standards)
+  claim if result is some(outcome) { is_due(outcome, check, program, standards, waivers) }
 
   :level(level) = program.measurements.of(check) else return :to_fix([])
-  match chosen {
+  match choice {
     :house(target) | :profile(_, target, _) if target.allows(level) => none
-    :house(_) | :profile(_, _, true) => decide(check, program.fields, waivers)
+    :house(_) | :profile(_, _, true) => apply_waivers(check, program.fields, waivers)
     :profile(_, _, false) => :no_waiver_allowed
-    :unknown if targets.allows(level, check, program.fields) => none
-    :unknown => :to_fix(notes_on_profiles(check, program.fields, targets))
+    :unknown if standards.allows(level, check, program.fields) => none
+    :unknown => :to_fix(notes_on_profiles(check, program.fields, standards))
   }
 }
 
@@ -80,19 +80,19 @@ spec fn is_due(
   outcome: Outcome,
   check: Check,
   program: Program,
-  targets: Standards,
+  standards: Standards,
   waivers: [Waiver],
 ) -> Bool {
   if not is_measured(check, program) { return outcome is :to_fix([]) }
-  match targets.choice(check, program.fields) {
+  match standards.choice(check, program.fields) {
     :house(_) | :profile(_, _, true) => is_fair(outcome, check, program.fields, waivers)
     :profile(_, _, false) => outcome is :no_waiver_allowed
     :unknown => outcome is :to_fix(notes)
-      and are_notes_on(notes, targets.in_question(check, program.fields), program.fields)
+      and are_notes_on(notes, standards.in_question(check, program.fields), program.fields)
   }
 }
 
-spec fn passes(check: Check, program: Program, targets: Standards) -> Bool {
+spec fn passes(check: Check, program: Program, standards: Standards) -> Bool {
   measured = program.measurements
   measurement = match check {
     :integrated_loudness => measured.integrated_loudness
@@ -100,29 +100,29 @@ spec fn passes(check: Check, program: Program, targets: Standards) -> Bool {
     :loudness_range => measured.loudness_range
   }
 
-  measurement is :level(level) and targets.is_within_all(level, check, program.fields)
+  measurement is :level(level) and standards.is_within_all(level, check, program.fields)
 }
 
 spec fn is_measured(check: Check, program: Program) -> Bool {
   program.measurements.of(check) is :level(_)
 }
 
-spec fn is_under(id: Text, program: Program, targets: Standards) -> Bool {
+spec fn is_under(id: Text, program: Program, standards: Standards) -> Bool {
   any check: Check {
-    targets.choice(check, program.fields) is :profile(chosen, _, _) and chosen == id
+    standards.choice(check, program.fields) is :profile(chosen, _, _) and chosen == id
   }
 }
 
-spec fn may_be_waived(check: Check, program: Program, targets: Standards) -> Bool {
+spec fn may_be_waived(check: Check, program: Program, standards: Standards) -> Bool {
   is_measured(check, program)
-    and targets.choice(check, program.fields) is :house(_) | :profile(_, _, true)
+    and standards.choice(check, program.fields) is :house(_) | :profile(_, _, true)
 }
 
 // Whether the program has nothing left to fix.
-pub spec fn is_cleared(program: Program, targets: Standards, waivers: [Waiver]) -> Bool {
+pub spec fn is_cleared(program: Program, standards: Standards, waivers: [Waiver]) -> Bool {
   every check: Check {
-    passes(check, program, targets)
-      or (may_be_waived(check, program, targets)
+    passes(check, program, standards)
+      or (may_be_waived(check, program, standards)
         and any waiver in waivers { entitles(waiver, check, program.fields) })
   }
 }
@@ -179,7 +179,7 @@ spec fn names_gaps(note: Note, id: Text, conditions: [Condition], fields: Fields
   }
 }
 
-fn decide(check: Check, fields: Fields, waivers: [Waiver]) -> Outcome {
+fn apply_waivers(check: Check, fields: Fields, waivers: [Waiver]) -> Outcome {
   claim is_fair(result, check, fields, waivers)
 
   ids = waivers.filter_map(waiver => if applies(waiver, check, fields) {
@@ -203,11 +203,11 @@ fn applies(waiver: Waiver, check: Check, fields: Fields) -> Bool {
   waiver.checks.has(check) and waiver.conditions.all(condition => condition.answer(fields) is :met)
 }
 
-fn notes_on_profiles(check: Check, fields: Fields, targets: Standards) -> List<Note> {
-  claim are_notes_on(result, targets.in_question(check, fields), fields)
+fn notes_on_profiles(check: Check, fields: Fields, standards: Standards) -> List<Note> {
+  claim are_notes_on(result, standards.in_question(check, fields), fields)
 
   var notes = List<Note>()
-  for profile in targets.open_profiles(check, fields) {
+  for profile in standards.open_profiles(check, fields) {
     notes += notes_on(profile.id, profile.conditions, fields)
   }
 
@@ -236,32 +236,32 @@ pub fn Verdict.status(self) -> Status {
 // supervisor agreed to that.
 pub proof fn nothing_airs_unapproved(
   program: Program,
-  targets: Standards,
+  standards: Standards,
   waivers: [Waiver],
   check: Check,
 ) {
-  claim if judge(program, targets, waivers) returns verdict {
+  claim if judge(program, standards, waivers) returns verdict {
     verdict.status() is :fix
-      or passes(check, program, targets)
+      or passes(check, program, standards)
       or any waiver in waivers { entitles(waiver, check, program.fields) }
   }
 }
 
 // The opposite harm: a program that meets every target is held up, whatever the waivers say.
-pub proof fn good_programs_pass(program: Program, targets: Standards, waivers: [Waiver]) {
-  claim if judge(program, targets, waivers) returns verdict {
-    if every check: Check { passes(check, program, targets) } { verdict.status() is :pass }
+pub proof fn good_programs_pass(program: Program, standards: Standards, waivers: [Waiver]) {
+  claim if judge(program, standards, waivers) returns verdict {
+    if every check: Check { passes(check, program, standards) } { verdict.status() is :pass }
   }
 }
 
 // The harm to avoid: a program airs though nobody knows how loud it is.
 pub proof fn nothing_airs_unmeasured(
   program: Program,
-  targets: Standards,
+  standards: Standards,
   waivers: [Waiver],
   check: Check,
 ) {
-  claim if judge(program, targets, waivers) returns verdict {
+  claim if judge(program, standards, waivers) returns verdict {
     if not is_measured(check, program) {
       verdict.status() is :fix and any failure in verdict.failures {
         failure.check == check and failure.outcome is :to_fix([])
@@ -274,13 +274,13 @@ pub proof fn nothing_airs_unmeasured(
 // to fix unless its cell in the log has a level in range. `log.read` claims what this requires.
 pub proof fn nothing_airs_on_a_placeholder(
   program: Program,
-  targets: Standards,
+  standards: Standards,
   waivers: [Waiver],
   check: Check,
 ) {
   require log.agrees_with_fields(program)
 
-  claim if judge(program, targets, waivers) returns verdict {
+  claim if judge(program, standards, waivers) returns verdict {
     (program.fields.get(check.name) is some(cell)
         and Level.read(cell) is some(level)
         and is_in_range(level, check))
@@ -294,11 +294,11 @@ pub proof fn nothing_airs_on_a_placeholder(
 // cells should have held, each waiver that's cited would still be earned.
 pub proof fn gaps_earn_no_waiver(
   program: Program,
-  targets: Standards,
+  standards: Standards,
   waivers: [Waiver],
   corrected: Fields,
 ) {
-  claim if judge(program, targets, waivers) returns verdict {
+  claim if judge(program, standards, waivers) returns verdict {
     every failure in verdict.failures {
       if failure.outcome is :waived(ids) {
         every id in ids {
@@ -336,41 +336,41 @@ spec fn only_gaps_differ(waiver: Waiver, fields: Fields, other: Fields) -> Bool 
 // same target.
 pub proof fn gaps_earn_no_target(
   program: Program,
-  targets: Standards,
+  standards: Standards,
   waivers: [Waiver],
   corrected: Program,
   check: Check,
 ) {
   require corrected.measurements.of(check) == program.measurements.of(check)
-  require targets.only_gaps_differ(program.fields, corrected.fields)
+  require standards.only_gaps_differ(program.fields, corrected.fields)
 
-  claim if judge(program, targets, waivers) returns given
-      and judge(corrected, targets, waivers) returns real {
+  claim if judge(program, standards, waivers) returns given
+      and judge(corrected, standards, waivers) returns real {
     (if real.failures.any(failure => failure.check == check) {
       given.failures.any(failure => failure.check == check)
     })
       and every failure in given.failures {
         if failure.check == check and failure.outcome is :waived(_) {
-          any same in real.failures { same.check == check and same.target == failure.target }
+          any same in real.failures { same.check == check and same.choice == failure.choice }
         }
       }
   }
 
-  standards.gaps_choose_nothing(targets, check, program.fields, corrected.fields)
+  gaps_choose_nothing(standards, check, program.fields, corrected.fields)
   if program.measurements.of(check) is :level(level) {
-    standards.a_known_target_decides(targets, level, check, program.fields)
-    standards.a_known_target_decides(targets, level, check, corrected.fields)
+    a_known_target_decides(standards, level, check, program.fields)
+    a_known_target_decides(standards, level, check, corrected.fields)
   }
 }
 
 // The harm to avoid: a delivery that allows no exceptions gets one, whether it's known to be that
 // delivery or only may be.
-pub proof fn no_ban_is_waived(program: Program, targets: Standards, waivers: [Waiver], at: Size) {
-  require at < targets.profiles.size and not targets.profiles[at].is_waivable
+pub proof fn no_ban_is_waived(program: Program, standards: Standards, waivers: [Waiver], at: Size) {
+  require at < standards.profiles.size and not standards.profiles[at].is_waivable
 
-  claim if judge(program, targets, waivers) returns verdict {
+  claim if judge(program, standards, waivers) returns verdict {
     every failure in verdict.failures {
-      if targets.is_possible(at, failure.check, program.fields) {
+      if standards.is_possible(at, failure.check, program.fields) {
         failure.outcome is not :waived(_) and verdict.status() is :fix
       }
     }
@@ -378,10 +378,10 @@ pub proof fn no_ban_is_waived(program: Program, targets: Standards, waivers: [Wa
 }
 
 // A citation leads to one waiver, and is made once, since `waivers.read` refuses a repeated id.
-pub proof fn no_waiver_is_cited_twice(program: Program, targets: Standards, waivers: [Waiver]) {
+pub proof fn no_waiver_is_cited_twice(program: Program, standards: Standards, waivers: [Waiver]) {
   require has_unique_ids(waivers)
 
-  claim if judge(program, targets, waivers) returns verdict {
+  claim if judge(program, standards, waivers) returns verdict {
     every failure in verdict.failures {
       if failure.outcome is :waived(ids) {
         every id in ids { ids.count_of(id) == 1 }

@@ -134,7 +134,7 @@ test "a blank or garbled field never gets a check passed or waived under the wro
     expect known.all(real => failures.any(failure => failure.check == real.check))
     for failure in failures {
       if failure.outcome is :to_fix(_) | :no_waiver_allowed { continue }
-      expect known.any(real => real.check == failure.check and real.target == failure.target)
+      expect known.any(real => real.check == failure.check and real.choice == failure.choice)
     }
   }
 }
