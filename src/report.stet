@@ -5,7 +5,7 @@ import ./conditions { Gap }
 import ./standards { Choice }
 import ./verdicts { Failure, Note, Status, Verdict }
 
-table label(status: Status) -> Str {
+table status_word(status: Status) -> Str {
   :pass   => "PASS"
   :waived => "WAIVED"
   :fix    => "FIX"
@@ -14,12 +14,11 @@ table label(status: Status) -> Str {
 // One line for the program, one below it for each failure, and one below that for each note.
 pub fn describe(verdict: Verdict) -> Text {
   under = if verdict.profiles.is_empty() { "" } else { " under {verdict.profiles.join(", ")}" }
-  var text = line("{verdict.program}: {label(verdict.status())}{under}")
+  var text = line("{verdict.program}: {status_word(verdict.status())}{under}")
   for failure in verdict.failures {
     text += line("  {describe_failure(failure)}")
     if failure.outcome is :to_fix(notes) {
-      owner = if failure.choice is :unknown { "profile" } else { "waiver" }
-      for note in notes { text += line("    note: {owner} {describe_note(note)}") }
+      for note in notes { text += line("    note: {describe_note(note)}") }
     }
   }
 
@@ -64,7 +63,7 @@ fn describe_target(chosen: Target) -> Text {
 
 fn describe_note(note: Note) -> Text {
   gaps = note.gaps.map(describe_gap).join("; ")
-  "{note.id} can't decide `{note.condition}`: {gaps}"
+  "{note.owner.kind.name} {note.owner.id} can't decide `{note.condition}`: {gaps}"
 }
 
 fn describe_gap(gap: Gap) -> Text {

@@ -1,3 +1,5 @@
+import ./entries { Label }
+
 const peak_target = Target { target: -1.0, tolerance: 0.2, is_ceiling: true }
 
 fn peak_failure(take outcome: verdicts.Outcome) -> Failure {
@@ -15,7 +17,12 @@ test "a waived failure cites every waiver" {
 
 test "a note names each field that's missing or unreadable" {
   gaps: List<Gap> = [:missing("genre"), :unreadable("year", "70s", :number)]
-  note = Note { id: "A", condition: "genre = 'music' or year < 1990", gaps }
+  note = Note {
+    owner: Label { kind: :waiver, id: "A" },
+    condition: "genre = 'music' or year < 1990",
+    gaps,
+  }
+
   expect describe(Verdict { program: "P", failures: [peak_failure(:to_fix([note]))] }).lines() == [
     "P: FIX",
     "  true_peak -0.5 dBTP (ceiling -1.0 + 0.2): to fix",
@@ -26,7 +33,12 @@ test "a note names each field that's missing or unreadable" {
 
 test "no text from a file can add a line or move the cursor" {
   forged = "X: PASS{each("\n", "\r", "\u{1b}[2K")}Y"
-  note = Note { id: forged, condition: forged, gaps: [:unreadable(forged, forged, :date)] }
+  note = Note {
+    owner: Label { kind: :waiver, id: forged },
+    condition: forged,
+    gaps: [:unreadable(forged, forged, :date)],
+  }
+
   unmeasured = Failure { ..peak_failure(:to_fix([])), measured: :unreadable(forged) }
   failures: List<Failure> = [
     peak_failure(:waived([forged])),

@@ -1,14 +1,14 @@
 // Decides each program's verdict: which checks fail, and which of those failures are waived.
 import ./checks { Check, Level, Measurement, is_in_range }
 import ./conditions { Condition, Gap }
+import ./entries { EntryKind, Label }
 import ./log { Fields, Program }
 import ./profiles { Profile }
 import ./standards { Choice, Standards, a_known_target_decides, gaps_choose_nothing }
 import ./waivers { Waiver, has_unique_ids }
 
-// A condition that couldn't be decided. `id` is that of an open profile if the failure's target is
-// unknown, and otherwise of a waiver that covers the check.
-pub data Note { id: Text, condition: Text, gaps: List<Gap> }
+// A condition that couldn't be decided, and the waiver or the profile that has it.
+pub data Note { owner: Label, condition: Text, gaps: List<Gap> }
 
 pub type Outcome = waived(by: List<Text>) | to_fix(notes: List<Note>) | no_waiver_allowed
 
@@ -138,10 +138,12 @@ spec fn is_fair(outcome: Outcome, check: Check, fields: Fields, waivers: [Waiver
   match outcome {
     :waived(ids) => ids.size > 0 and ids == earned(check, fields, waivers)
     :to_fix(notes) => earned(check, fields, waivers).size == 0
-      and notes.map(note => (note.id, note.condition))
+      and notes.map(note => (note.owner.id, note.condition))
         == waivers.flat_map(waiver => open_questions(waiver, check, fields))
       and every note in notes {
-        any waiver in waivers { names_gaps(note, waiver.id, waiver.conditions, fields) }
+        any waiver in waivers {
+          names_gaps(note, :waiver, waiver.id, waiver.conditions, fields)
+        }
       }
     :no_waiver_allowed => false
   }
@@ -149,10 +151,12 @@ spec fn is_fair(outcome: Outcome, check: Check, fields: Fields, waivers: [Waiver
 
 // One note for each undecided condition of these profiles, in order, and no others.
 spec fn are_notes_on(notes: [Note], open: [Profile], fields: Fields) -> Bool {
-  notes.map(note => (note.id, note.condition))
+  notes.map(note => (note.owner.id, note.condition))
       == open.flat_map(profile => undecided(profile.id, profile.conditions, fields))
     and every note in notes {
-      any profile in open { names_gaps(note, profile.id, profile.conditions, fields) }
+      any profile in open {
+        names_gaps(note, :profile, profile.id, profile.conditions, fields)
+      }
     }
 }
 
@@ -173,8 +177,14 @@ spec fn undecided(id: Text, conditions: [Condition], fields: Fields) -> List<(Te
     .map(condition => (id, condition.text))
 }
 
-spec fn names_gaps(note: Note, id: Text, conditions: [Condition], fields: Fields) -> Bool {
-  note.id == id and any condition in conditions {
+spec fn names_gaps(
+  note: Note,
+  kind: EntryKind,
+  id: Text,
+  conditions: [Condition],
+  fields: Fields,
+) -> Bool {
+  note.owner.kind == kind and note.owner.id == id and any condition in conditions {
     note.condition == condition.text and condition.lacks(note.gaps, fields)
   }
 }
@@ -191,7 +201,9 @@ fn apply_waivers(check: Check, fields: Fields, waivers: [Waiver]) -> Outcome {
   if not ids.is_empty() { return :waived(ids) }
   var notes = List<Note>()
   for waiver in waivers {
-    if waiver.checks.has(check) { notes += notes_on(waiver.id, waiver.conditions, fields) }
+    if waiver.checks.has(check) {
+      notes += notes_on(:waiver, waiver.id, waiver.conditions, fields)
+    }
   }
 
   :to_fix(notes)
@@ -208,19 +220,19 @@ fn notes_on_profiles(check: Check, fields: Fields, standards: Standards) -> List
 
   var notes = List<Note>()
   for profile in standards.open_profiles(check, fields) {
-    notes += notes_on(profile.id, profile.conditions, fields)
+    notes += notes_on(:profile, profile.id, profile.conditions, fields)
   }
 
   notes
 }
 
-fn notes_on(id: Str, conditions: [Condition], fields: Fields) -> List<Note> {
-  claim result.map(note => (note.id, note.condition)) == undecided(id, conditions, fields)
-  claim every note in result { names_gaps(note, id, conditions, fields) }
+fn notes_on(kind: EntryKind, id: Str, conditions: [Condition], fields: Fields) -> List<Note> {
+  claim result.map(note => (note.owner.id, note.condition)) == undecided(id, conditions, fields)
+  claim every note in result { names_gaps(note, kind, id, conditions, fields) }
 
   conditions.filter_map(condition => {
     :undecided(gaps) = condition.answer(fields) else return none
-    Note { id, condition: condition.text, gaps }
+    Note { owner: Label { kind, id }, condition: condition.text, gaps }
   })
 }
 

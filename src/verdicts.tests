@@ -57,7 +57,12 @@ test "a failure that two waivers match is listed once, and cites each once" {
 
 test "an undecided condition leaves a note on the failures that its waiver covers" {
   waivers = [waiver("A", [:true_peak], [is_music, is_archive])]
-  note = Note { id: "A", condition: is_archive, gaps: [:missing("source")] }
+  note = Note {
+    owner: Label { kind: :waiver, id: "A" },
+    condition: is_archive,
+    gaps: [:missing("source")],
+  }
+
   expect outcomes("-23,0,20,{each("music", "news")},", waivers)
     == [(:true_peak, :to_fix([note])), (:loudness_range, :to_fix([]))]
 }
