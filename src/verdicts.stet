@@ -39,7 +39,8 @@ pub fn judge(program: Program, standards: Standards, waivers: [Waiver]) -> Verdi
       .filter(profile => is_under(profile.id, program, standards))
       .map(profile => profile.id)
 
-  // Only a program with nothing left to fix escapes the mark FIX, and each of those does.
+  // The harm to avoid: a program that's too loud, too quiet or clipped is cleared to air, though no
+  // supervisor agreed to that. So just the programs with nothing left to fix escape the mark FIX.
   claim (result.status() is not :fix) == is_cleared(program, standards, waivers)
 
   var failures = List<Failure>(), profile_ids = List<Text>()
@@ -244,29 +245,15 @@ pub fn Verdict.status(self) -> Status {
   if @failures.any(failure => failure.outcome is not :waived(_)) { :fix } else { :waived }
 }
 
-// The harm to avoid: a program that's too loud, too quiet or clipped is cleared to air, though no
-// supervisor agreed to that.
-pub proof fn nothing_airs_unapproved(
-  program: Program,
-  standards: Standards,
-  waivers: [Waiver],
-  check: Check,
-) {
-  claim if judge(program, standards, waivers) returns verdict {
-    verdict.status() is :fix
-      or passes(check, program, standards)
-      or any waiver in waivers { entitles(waiver, check, program.fields) }
-  }
-}
-
-// The opposite harm: a program that meets every target is held up, whatever the waivers say.
+// The harm to avoid: a program that meets every target is held up, whatever the waivers say.
 pub proof fn good_programs_pass(program: Program, standards: Standards, waivers: [Waiver]) {
   claim if judge(program, standards, waivers) returns verdict {
     if every check: Check { passes(check, program, standards) } { verdict.status() is :pass }
   }
 }
 
-// The harm to avoid: a program airs though nobody knows how loud it is.
+// The harm to avoid: a program airs though nobody knows how loud it is, because its measurement is
+// absent or is a meter's placeholder, such as -999. `log.read` claims `agrees_with_fields`.
 pub proof fn nothing_airs_unmeasured(
   program: Program,
   standards: Standards,
@@ -274,7 +261,8 @@ pub proof fn nothing_airs_unmeasured(
   check: Check,
 ) {
   claim if judge(program, standards, waivers) returns verdict {
-    if not is_measured(check, program) {
+    if not is_measured(check, program)
+        or (log.agrees_with_fields(program) and not has_level_in_range(check, program.fields)) {
       verdict.status() is :fix and any failure in verdict.failures {
         failure.check == check and failure.outcome is :to_fix([])
       }
@@ -282,24 +270,10 @@ pub proof fn nothing_airs_unmeasured(
   }
 }
 
-// The harm to avoid: a meter's placeholder, such as -999, is passed or waived. So a check is left
-// to fix unless its cell in the log has a level in range. `log.read` claims what this requires.
-pub proof fn nothing_airs_on_a_placeholder(
-  program: Program,
-  standards: Standards,
-  waivers: [Waiver],
-  check: Check,
-) {
-  require log.agrees_with_fields(program)
-
-  claim if judge(program, standards, waivers) returns verdict {
-    (program.fields.get(check.name) is some(cell)
-        and Level.read(cell) is some(level)
-        and is_in_range(level, check))
-      or (verdict.status() is :fix and any failure in verdict.failures {
-        failure.check == check and failure.outcome is :to_fix([])
-      })
-  }
+spec fn has_level_in_range(check: Check, fields: Fields) -> Bool {
+  fields.get(check.name) is some(cell)
+    and Level.read(cell) is some(level)
+    and is_in_range(level, check)
 }
 
 // The harm to avoid: a program is let off because its row is blank or garbled. So whatever those
