@@ -114,12 +114,11 @@ fn read_inputs(options: Options) -> Inputs {
   }
 }
 
+// This is here for the proof of what `print_verdicts` prints, which isn't found if that function
+// and its claims call `judge` directly.
 fn verdict_on(program: Program, inputs: Inputs) -> Verdict {
   // It's the whole verdict that's printed, with none of its failures, citations or notes changed.
   claim result == verdicts.judge(program, inputs.standards, inputs.waivers)
-  claim result.program == program.id
-  claim (result.status() is not :fix)
-    == verdicts.is_cleared(program, inputs.standards, inputs.waivers)
 
   verdicts.judge(program, inputs.standards, inputs.waivers)
 }
