@@ -23,8 +23,6 @@ pub type Aliases { pub readonly names_by_heading: Map<Text, Text> }
     if required_names.has(name) and required_names.has(heading) { name == heading }
   }
 
-pub const no_aliases = Aliases { names_by_heading: Map() }
-
 pub type InvalidAlias =
   | blank_side
   | repeated_name(name: Text)

@@ -1,3 +1,6 @@
+// For the tests of other modules.
+pub const no_aliases = Aliases { names_by_heading: Map() }
+
 test "spaces around a name or a heading are dropped, and case is kept" {
   options: List<(Text, Text)> = [(" true_peak\t", "\u{a0}Max TP "), ("True_Peak", "max tp")]
   expect read(options).names_by_heading

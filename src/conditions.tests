@@ -1,5 +1,5 @@
 import csv
-import ./aliases
+import ./aliases { no_aliases }
 import ./checks
 import ./formulas { Cells, Column, Formula }
 
@@ -307,7 +307,7 @@ fn answer_in_log(condition: Str, name: Str, cell: Str) -> Answer {
   var writer = csv.Writer.for_programs(',')
   writer.write_row(["program", "integrated_loudness", "true_peak", "loudness_range", name])
   writer.write_row(["P", "0", "0", "0", cell])
-  parse(condition).answer(log.read(writer.take_text())[0].fields)
+  parse(condition).answer(log.read(writer.take_text(), no_aliases)[0].fields)
 }
 
 // Each is true of a cell that has the text, with `before` and `after` around it.

@@ -4,7 +4,7 @@
 // are its *names*, by which a check or a condition finds it.
 import csv
 import unicode
-import ./aliases { Aliases, id_name, no_aliases, required_names }
+import ./aliases { Aliases, id_name, required_names }
 import ./checks { Check, Level, Measurement, Measurements, is_in_range }
 
 // A program's cells by name, including its id and measurements. Blank cells are left out. If a
@@ -42,7 +42,7 @@ pub InvalidLog is Shown {
 }
 
 // Returns every program in the order of the log, or fails at the first mistake.
-pub fn read(text: Str, aliases: Aliases = no_aliases) -> List<Program> {
+pub fn read(text: Str, aliases: Aliases) -> List<Program> {
   claim if succeeds { lists(text, aliases, result) }
   claim if succeeds {
     every program in result { reads_alike_by_either_name(program.fields, aliases) }

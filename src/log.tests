@@ -1,8 +1,12 @@
 const header = "program,integrated_loudness,true_peak,loudness_range,genre\n"
 
+fn read_log(text: Str, options: [(Text, Text)] = []) -> List<Program> {
+  read(text, aliases.read(options))
+}
+
 test "columns are found by name, and programs keep their order" {
   programs =
-    read("loudness_range,true_peak,program,integrated_loudness\n7.5,-2,B,-23.1\n1,+0.2,A,-3\n")
+    read_log("loudness_range,true_peak,program,integrated_loudness\n7.5,-2,B,-23.1\n1,+0.2,A,-3\n")
 
   expect programs.map(program => program.id) == ["B", "A"]
   expect programs[0].measurements == Measurements {
@@ -16,7 +20,7 @@ test "columns are found by name, and programs keep their order" {
 
 test "a spreadsheet's byte-order mark, spaces, quotes and empty rows are understood" {
   programs =
-    read("\u{feff}{header.replace(",", " , ")} A , -23.0 ,-2,7,\"news, late\"\r\n,,,,\r\n\r\n")
+    read_log("\u{feff}{header.replace(",", " , ")} A , -23.0 ,-2,7,\"news, late\"\r\n,,,,\r\n\r\n")
 
   expect programs.map(program => program.id) == ["A"]
   expect programs[0].fields.get("genre") == "news, late"
@@ -26,22 +30,26 @@ test "a spreadsheet's byte-order mark, spaces, quotes and empty rows are underst
 test "a blank row is skipped, whatever its length, and even above the header" {
   blank = each("  ", "\t", ",", ",,,,", ",,,,,,,", `""`)
   text = each("{header}A,-23,-2,7,\n{blank}\n", "{blank}\n{header}A,-23,-2,7,\n")
-  expect read(text).map(program => program.id) == ["A"]
+  expect read_log(text).map(program => program.id) == ["A"]
 }
 
 test "columns whose headings are only spaces are skipped" {
-  expect read(" , ,{header}x,y,A,-23,-2,7,\n")[0].fields.keys()
+  expect read_log(" , ,{header}x,y,A,-23,-2,7,\n")[0].fields.keys()
     == ["program", "integrated_loudness", "true_peak", "loudness_range"]
 }
 
 test "a blank cell is a missing field" {
-  expect not read("{header}A,-23,-2,7,{each("", "  ", "\u{a0}")}\n")[0].fields.has("genre")
+  expect not read_log("{header}A,-23,-2,7,{each("", "  ", "\u{a0}")}\n")[0].fields.has("genre")
 }
 
 test "a log may have no programs, but needs its header" {
-  expect read(header).is_empty()
-  expect read(each("", " \n,,\n")) fails InvalidLog { line: 1, problem: :missing_column("program") }
-  expect read(header.replace("true_peak", "peak")) fails InvalidLog {
+  expect read_log(header).is_empty()
+  expect read_log(each("", " \n,,\n")) fails InvalidLog {
+    line: 1,
+    problem: :missing_column("program"),
+  }
+
+  expect read_log(header.replace("true_peak", "peak")) fails InvalidLog {
     line: 1,
     problem: :missing_column("true_peak"),
   }
@@ -49,7 +57,7 @@ test "a log may have no programs, but needs its header" {
 
 test "a measurement is never guessed or rounded" {
   cell = each("", "n/a", "-1.05", "-inf", "-1 dBTP", "99999999999999999999")
-  expect read("{header}A,-23, {cell} ,7,news\n")[0].measurements.true_peak
+  expect read_log("{header}A,-23, {cell} ,7,news\n")[0].measurements.true_peak
     == if cell == "" { :missing } else { :unreadable(cell) }
 }
 
@@ -58,22 +66,26 @@ test "a measurement is usable just within its range, bounds included" {
   tenths = each(-9990, -1501, -1500, -999, -700, -1, 0, 1500, 1501, 9990)
   level = Level.units(tenths)
   is_usable = tenths.abs() <= 1500 and (tenths >= 0 or check is not :loudness_range)
-  expect read("{header}A,{level},{level},{level},\n")[0].measurements.of(check)
+  expect read_log("{header}A,{level},{level},{level},\n")[0].measurements.of(check)
     == if is_usable { :level(level) } else { :out_of_range("{level}") }
 }
 
 test "each program needs an id of its own" {
-  expect read("{header} ,-23,-2,7,news\n") fails InvalidLog { line: 2, problem: :blank_id }
-  expect read("{header}A,-23,-2,7,\nB,-23,-2,7,\nA ,-20,-2,7,\n") fails InvalidLog {
+  expect read_log("{header} ,-23,-2,7,news\n") fails InvalidLog { line: 2, problem: :blank_id }
+  expect read_log("{header}A,-23,-2,7,\nB,-23,-2,7,\nA ,-20,-2,7,\n") fails InvalidLog {
     line: 4,
     problem: :repeated_id("A", 2),
   }
 }
 
 test "a short or long row, or a repeated column, is refused" {
-  expect read("{header}A,-23,-2,7,,\n") fails csv.ParseError { line: 2, kind: :wrong_cell_count }
-  expect read("{header}A,-23,-2,7\n") fails csv.ParseError { line: 2, kind: :wrong_cell_count }
-  expect read("genre ,{header}") fails csv.ParseError { kind: :duplicate_column, .. }
+  expect read_log("{header}A,-23,-2,7,,\n") fails csv.ParseError {
+    line: 2,
+    kind: :wrong_cell_count,
+  }
+
+  expect read_log("{header}A,-23,-2,7\n") fails csv.ParseError { line: 2, kind: :wrong_cell_count }
+  expect read_log("genre ,{header}") fails csv.ParseError { kind: :duplicate_column, .. }
 }
 
 test "a cell is refused just if it has a line break and the commas of a whole row" {
@@ -92,15 +104,15 @@ test "a cell is refused just if it has a line break and the commas of a whole ro
   )
 
   if line_break != "" and commas >= 5 {
-    expect read(sheet) fails InvalidLog { line, problem: :hidden_row }
+    expect read_log(sheet) fails InvalidLog { line, problem: :hidden_row }
   } else {
-    expect read(sheet).size == 2
+    expect read_log(sheet).size == 2
   }
 }
 
 test "a stray quote is blamed before the missing column or the short row that it causes" {
-  expect read("\"{header}A\",-23,-2,7,\n") fails InvalidLog { line: 1, problem: :hidden_row }
-  expect read("{header}A,\"-23,-2,7,\nB,-23,-2,7,\"\n") fails InvalidLog {
+  expect read_log("\"{header}A\",-23,-2,7,\n") fails InvalidLog { line: 1, problem: :hidden_row }
+  expect read_log("{header}A,\"-23,-2,7,\nB,-23,-2,7,\"\n") fails InvalidLog {
     line: 2,
     problem: :hidden_row,
   }
@@ -108,20 +120,16 @@ test "a stray quote is blamed before the missing column or the short row that it
 
 // ## Aliases
 
-fn read_with(text: Str, options: [(Text, Text)]) -> List<Program> {
-  read(text, aliases.read(options))
-}
-
 test "a required column may be there under its alias alone" {
   name: Text = each("program", "integrated_loudness", "true_peak", "loudness_range")
   row = "A,-23,-2,7,news\n"
-  plain = read("{header}{row}")[0]
-  program = read_with("{header.replace(name, " Meter's ")}{row}", [(name, "Meter's")])[0]
+  plain = read_log("{header}{row}")[0]
+  program = read_log("{header.replace(name, " Meter's ")}{row}", [(name, "Meter's")])[0]
   expect program.id == plain.id and program.measurements == plain.measurements
 }
 
 test "a cell is under both of its column's names, or under neither if it's blank" {
-  programs = read_with("{header}A,-23,-2,7, news\nB,-23,-2,7, \n", [("kind", "genre")])
+  programs = read_log("{header}A,-23,-2,7, news\nB,-23,-2,7, \n", [("kind", "genre")])
   for name in ["kind", "genre"] {
     expect programs[0].fields.get(name) == "news" and not programs[1].fields.has(name)
   }
@@ -129,42 +137,39 @@ test "a cell is under both of its column's names, or under neither if it's blank
 
 test "an alias that's its own heading changes nothing" {
   text = "{header}A,-23,-2,7,news\n"
-  expect read_with(text, [("program", "program"), ("genre", "genre")]) == read(text)
+  expect read_log(text, [("program", "program"), ("genre", "genre")]) == read_log(text)
 }
 
 test "a heading has to be in the header, and another option's name won't do" {
   for text in [header, "{header.replace("program", "Clip Name")}A,-23,-2,7,\n", ""] {
-    expect read_with(text, [("program", "Clip name")]) fails InvalidLog {
+    expect read_log(text, [("program", "Clip name")]) fails InvalidLog {
       line: 1,
       problem: :missing_heading("program", "Clip name"),
     }
   }
 
-  expect read_with(header, [("kind", "genre"), (each("sort", "other"), "kind")]) fails InvalidLog {
+  expect read_log(header, [("kind", "genre"), (each("sort", "other"), "kind")]) fails InvalidLog {
     problem: :missing_heading(_, "kind"),
     ..,
   }
 
-  expect read_with(header, [("x", "x")]) fails InvalidLog {
-    problem: :missing_heading("x", "x"),
-    ..,
-  }
+  expect read_log(header, [("x", "x")]) fails InvalidLog { problem: :missing_heading("x", "x"), .. }
 }
 
 test "a name can't be another column's heading, even if that column is given a name too" {
-  expect read_with("\n{header}", [("true_peak", "genre")]) fails InvalidLog {
+  expect read_log("\n{header}", [("true_peak", "genre")]) fails InvalidLog {
     line: 2,
     problem: :name_in_use("true_peak", "genre"),
   }
 
-  expect read_with(header, [
+  expect read_log(header, [
     ("true_peak", "genre"),
     (each("peak", "genre"), "true_peak"),
   ]) fails InvalidLog { problem: :name_in_use("true_peak", "genre"), .. }
 }
 
 test "a required column that's there under neither name is refused" {
-  expect read_with(header.replace("true_peak", "Max TP"), [("peak", "Max TP")]) fails InvalidLog {
+  expect read_log(header.replace("true_peak", "Max TP"), [("peak", "Max TP")]) fails InvalidLog {
     line: 1,
     problem: :missing_column("true_peak"),
   }
@@ -192,7 +197,7 @@ test "each name reads just its own column, unless names clash or a needed column
   // Each cell repeats its heading.
   line = "{headings.map(word => "{word.name},").join("")}integrated_loudness,loudness_range\n"
   options = given.map(((name, heading)) => (Text(name.name), Text(heading.name)))
-  programs = read_with(line + line, options) catch _ {
+  programs = read_log(line + line, options) catch _ {
     expect not is_valid
     return
   }
@@ -232,7 +237,7 @@ test "blank rows and columns with no heading change nothing, wherever they are" 
     rows.insert(Int(position) % (rows.size + 1), cells.map(cell => Text(cell.text)))
   }
 
-  expect read(rows.map(row => row.join(",")).join(each("\n", "\r\n"))) == read(plain)
+  expect read_log(rows.map(row => row.join(",")).join(each("\n", "\r\n"))) == read_log(plain)
 }
 
 table Remark | text: Str {
@@ -259,7 +264,7 @@ test "two stray quotes, anywhere below the header, never hide a program" (
   body = lines[1..].join("")
   for start in 0..=body.size {
     for end in start..=body.size {
-      programs = read("{lines[0]}{body[..start]}\"{body[start..end]}\"{body[end..]}") catch _ {
+      programs = read_log("{lines[0]}{body[..start]}\"{body[start..end]}\"{body[end..]}") catch _ {
         continue
       }
 
@@ -267,5 +272,5 @@ test "two stray quotes, anywhere below the header, never hide a program" (
     }
   }
 
-  expect read(lines.join("")).size == 3
+  expect read_log(lines.join("")).size == 3
 }

@@ -1,7 +1,7 @@
 // Reads the profiles, which are a JSON list. Each gives some programs targets of their own.
 import json { Json }
 import unicode
-import ./aliases { Aliases, no_aliases }
+import ./aliases { Aliases }
 import ./checks { Check, Target }
 import ./conditions { Condition }
 import ./entries { Id, InvalidEntry, Label }
@@ -25,7 +25,7 @@ data Entry { id: Id, conditions: List<Text>, is_waivable: Bool = true, targets: 
 Entry is Json
 
 // Returns every profile in the order of the file, or fails at the first mistake.
-pub fn read(text: Str, aliases: Aliases = no_aliases) -> List<Profile> {
+pub fn read(text: Str, aliases: Aliases) -> List<Profile> {
   claim if succeeds { has_unique_ids(result) }
   claim if succeeds {
     every profile in result { ignores_measurements(profile, aliases) }

@@ -15,7 +15,7 @@ pub type Outcome = waived(by: List<Text>) | to_fix(notes: List<Note>) | no_waive
 pub data Failure { check: Check, measured: Measurement, choice: Choice, outcome: Outcome }
 
 // `profiles` has the id of each one that gave a check its target.
-pub data Verdict { program: Text, profiles: List<Text> = [], failures: List<Failure> }
+pub data Verdict { program: Text, profiles: List<Text>, failures: List<Failure> }
 
 pub type Status = pass | waived | fix
 

@@ -1,3 +1,4 @@
+import ./aliases { no_aliases }
 import ./checks { Target, Targets }
 
 const house = Targets {
@@ -13,7 +14,7 @@ fn waiver(id: Str, covered: [Check], texts: [Str]) -> Waiver {
 // Judges a row that has the three measurements, a genre and a source.
 fn verdict(row: Str, waivers: [Waiver]) -> Verdict {
   header = "program,integrated_loudness,true_peak,loudness_range,genre,source"
-  judge(log.read("{header}\nP,{row}")[0], Standards { house, profiles: [] }, waivers)
+  judge(log.read("{header}\nP,{row}", no_aliases)[0], Standards { house, profiles: [] }, waivers)
 }
 
 fn outcomes(row: Str, waivers: [Waiver]) -> List<(Check, Outcome)> {

@@ -1,5 +1,6 @@
 // Draws rows, waivers and profiles, and checks what the program makes of them.
 import server/scenarios { CommandResult, run_command, write_file }
+import ../aliases { no_aliases }
 import ../checks
 import ../formulas { Column }
 import ../log
@@ -90,11 +91,12 @@ fn failures_of(
 ) -> List<List<Failure>> {
   standards = Standards {
     house: checks.read_targets(model_targets),
-    profiles: profiles.read(profiles_file(drawn_profiles)),
+    profiles: profiles.read(profiles_file(drawn_profiles), no_aliases),
   }
 
   in_force = waivers.read(waivers_file(drawn_waivers))
-  log.read(log_file(rows)).map(program => verdicts.judge(program, standards, in_force).failures)
+  programs = log.read(log_file(rows), no_aliases)
+  programs.map(program => verdicts.judge(program, standards, in_force).failures)
 }
 
 test "leaving a field blank never earns a waiver" (drawn: Row, waivers: List<DrawnWaiver>) {
