@@ -6,16 +6,15 @@ fn peak_failure(take outcome: verdicts.Outcome) -> Failure {
   Failure { check: :true_peak, measured: :level(-0.5), choice: :house(peak_target), outcome }
 }
 
-test "a program that passes takes one line" {
-  expect describe(Verdict { program: "P", profiles: [], failures: [] }) == "P: PASS\n"
+fn describe_with(failures: [Failure]) -> Text {
+  describe(Verdict { program: "P", profiles: [], failures })
 }
 
+test "a program that passes takes one line" { expect describe_with([]) == "P: PASS\n" }
+
 test "a waived failure cites every waiver" {
-  expect describe(Verdict {
-    program: "P",
-    profiles: [],
-    failures: [peak_failure(:waived(["A", "B"]))],
-  }) == "P: WAIVED\n  true_peak -0.5 dBTP (ceiling -1.0 + 0.2): waived by A, B\n"
+  expect describe_with([peak_failure(:waived(["A", "B"]))])
+    == "P: WAIVED\n  true_peak -0.5 dBTP (ceiling -1.0 + 0.2): waived by A, B\n"
 }
 
 test "a note names each field that's missing or unreadable" {
@@ -26,14 +25,12 @@ test "a note names each field that's missing or unreadable" {
     gaps,
   }
 
-  expect describe(Verdict { program: "P", profiles: [], failures: [peak_failure(:to_fix([note]))] })
-      .lines()
-    == [
-      "P: FIX",
-      "  true_peak -0.5 dBTP (ceiling -1.0 + 0.2): to fix",
-      "    note: waiver A can't decide `genre = 'music' or year < 1990`: genre is missing; "
-        + "year is \"70s\", which isn't a number",
-    ]
+  expect describe_with([peak_failure(:to_fix([note]))]).lines() == [
+    "P: FIX",
+    "  true_peak -0.5 dBTP (ceiling -1.0 + 0.2): to fix",
+    "    note: waiver A can't decide `genre = 'music' or year < 1990`: genre is missing; "
+      + "year is \"70s\", which isn't a number",
+  ]
 }
 
 test "no text from a file can add a line or move the cursor" {
