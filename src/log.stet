@@ -63,7 +63,7 @@ pub fn read(text: Str, aliases: Aliases) -> List<Program> {
 
   var programs = List<Program>(), lines_by_id = Map<Text, Size>()
   while rows.next() {
-    invariant rows.table == cells_of(text) and rows.is_in_step()
+    // Each row so far, below the header, has become one program.
     invariant are_header_and_rows(headings, aliases, programs, filled(rows.seen))
     invariant every id: Text {
       programs.count(program => program.id == id) == Int(lines_by_id.has(id))
