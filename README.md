@@ -249,19 +249,19 @@ long.
 | 100,000 programs, and 1,000 profiles of three targets that are ruled out | about 10 seconds |
 
 Each failure is tried against every waiver that covers it and every value in a list, and each check
-against the profiles in turn. So ten times as many of those take ten times as long. Open profiles take
-longer than those that are ruled out.
+against the profiles in turn. So ten times as many of those take about ten times as long. Open
+profiles take longer than those that are ruled out.
 
 ## What's proved
 Stet's prover has checked these promises for every input, in any run that doesn't crash or run out of
 memory. They rest on the parts that are only tested, which are listed next.
 
 1. **Every program gets one verdict.** A run on a log that exits with 0 or 1 has printed a verdict for
-   each CSV row below the header that isn't blank, in order, and then the summary. It exits with 0
-   exactly when every failure is waived. A run that refuses a file prints no verdict.
-2. **The files are used as they're written.** No waiver, profile or condition is lost on the way in.
-   Each of a column's names reads just that column's cell, so a condition gets the same answer by
-   either, and no column serves two checks.
+   each CSV row below the header that isn't blank, in order, and then the summary. Of those two
+   codes, it's 0 exactly when every failure is waived. A run that refuses a file prints no verdict.
+2. **Nothing is lost or mixed up in reading.** Every waiver and profile is used, with all of its
+   conditions. Each of a column's names reads just that column's cell, so a condition gets the same
+   answer by either. No column serves two checks.
 3. **A check passes exactly when it should.** That's when its measurement is usable and within its
    target's tolerance, or within every possible target's if that's unknown. The target is chosen as the
    table under Profiles says, and no profile's condition reads a measurement. Each failing check is in
@@ -271,7 +271,8 @@ memory. They rest on the parts that are only tested, which are listed next.
    verdict cites all such waivers and no others.
 5. **A blank or unreadable cell gets nothing through.** Whatever it should have held, a check that
    passed would still pass, and a waived one would have the same target and still earn its waivers.
-   Here a cell is unreadable only if none of the comparisons in question can read it.
+   Here a cell is unreadable only if none of that waiver's comparisons can read it, or for a target,
+   none of the profiles'. As the limits say, a comparison with text reads anything but a blank.
 6. **A note says what's lacking.** A failure that could be waived and isn't has a note for each
    undecided condition in the waivers that cover it. A measured one whose target is unknown has the same
    for its open profiles. A note names just its condition's missing or unreadable fields.
